@@ -1,0 +1,27 @@
+# Notes
+
+## Open questions
+
+- **Should a check that was already deposited be rejected?** SPEC.md doesn't say so, and doesn't
+  promise that an account line has the check's number in it. So a second item with the same account
+  line and amount is judged like any other, and the posting queue marks it as a possible duplicate.
+  Whoever posts has to look at that mark.
+- **How long is the correction window, and what is a business day?** SPEC.md gives neither, so they
+  are settings. By default the window is 72 hours, and business days are Monday to Friday in UTC.
+- **What if staff lower a limit below what was already accepted that day?** Nothing is taken back,
+  and nothing more is accepted. That day's total is then above the new limit, though it was within
+  the limit at each acceptance. Refusing the change would keep staff from stopping a member at once.
+- **Can the capture record be trusted?** The service doesn't read the images, and nothing signs the
+  record, so a member who bypasses the app can write their own. The images are kept for staff.
+
+## What must always hold
+
+1. A check is accepted only if the amount that I keyed is the amount that was read, to the cent, and
+   its back is endorsed. If it's rejected, I'm told every reason.
+2. I can correct a rejected item once, within its window. A second or a late correction changes
+   nothing, and nor does a correction of an item that was accepted.
+3. My accepted deposits on one business day never add up to more than my daily limit.
+4. Each accepted item is queued for posting once, and a rejected one never is. Resending an upload
+   whose reply was lost doesn't deposit it twice.
+5. I'm mailed at each decision.
+6. No other member can see or change my items or their images, and only staff can change my limit.
