@@ -1,0 +1,53 @@
+// Steps that the scenes share. A scene runs the real server on a simulated network, disk and clock,
+// and begins on Monday 2027-03-01 just after 09:00 UTC.
+import json
+import server/scenarios {
+  Checkpoint, Reply, TestClient, anonymous, as_user, becomes_true, checkpoint, last_as_reply,
+  mail_relay_address,
+}
+import ./main
+
+pub fn with_settings(settings: [Str], scene: fn()) {
+  relay = "SMTP={mail_relay_address("smtp")}"
+  var all: List<Str> = [
+    relay,
+    "MAIL_FROM=deposits@example.com",
+    "STAFF_EMAIL=teller@example.com",
+    "STAFF_PASSWORD=teller password",
+  ]
+
+  all.extend(settings)
+  scenarios.run(main.main, settings: all, scene)
+}
+
+pub fn with_server(scene: fn()) { with_settings([], scene) }
+
+pub fn log_in(name: Str) -> TestClient {
+  login = json.object().put("name", "{name}@example.com").put("password", "{name} password")
+  as_user(name).with_login(anonymous().post("/login", login.finish()))
+}
+
+pub fn teller() -> TestClient { log_in("teller") }
+
+pub fn invite(staff: TestClient, name: Str, daily_limit: Str) -> Reply {
+  staff.post("/staff/members", "\{\"email\":\"{name}@example.com\",\"daily_limit\":{daily_limit}}")
+}
+
+// Waits for a mail to this member, and returns the code that it ends with.
+pub fn mailed_code(since: Checkpoint, name: Str) -> Text {
+  expect becomes_true(20s, () => not since.outgoing_calls("MAIL {name}@example.com").is_empty())
+  mail = last_as_reply(since.outgoing_calls("MAIL {name}@example.com"))
+  mail.body.words().last() else panic("the mail is empty")
+}
+
+pub fn use_code(code: Str, password: Str) -> Reply {
+  anonymous().post("/password", json.object().put("code", code).put("password", password).finish())
+}
+
+// Enrolls a member, and signs them in.
+pub fn new_member(name: Str, daily_limit: Str = "1000") -> TestClient {
+  since = checkpoint()
+  expect invite(teller(), name, daily_limit).status() == 201
+  expect use_code(mailed_code(since, name), "{name} password").status() == 204
+  log_in(name)
+}

@@ -1,0 +1,65 @@
+// Remote deposit intake: members upload photographs of checks, which are queued for posting or
+// rejected. NOTES.md lists what must always hold, and `State.rules` in state.stet enforces it.
+
+import cores
+import settings
+import smtp
+import system
+import server/auth
+import server/config
+import server/http
+import server/mail
+import server/members
+import server/saved_state
+import ./accounts
+import ./state { database, staff_role }
+
+const store_options: saved_state.Options = saved_state.Options {
+  members: members.Options { names: :confirmed_emails },
+}
+
+fn add_routes(edit router: http.Router<Text>, sender: smtp.Address) {
+  accounts.add_routes(edit router)
+  router.health("/healthz", () => true)
+  router.background(() => accounts.send_codes(sender))
+}
+
+fn sign_in(request: http.SignInRequest) -> auth.SignIn<Text> {
+  members.identify_caller(request, database.members())
+}
+
+fn mail_relay() -> mail.Relay {
+  relay = mail.relay("SMTP")
+  if settings.has("SMTP_LOGIN") { relay.with_login_from_env("SMTP_LOGIN") } else { relay }
+}
+
+fn main() {
+  system.private_file_modes()  // so that this machine's other users can't read what it saves
+  host = settings.host("HOST") else "127.0.0.1"
+  port = settings.port("PORT") else 8080
+  sender = settings.parsed("MAIL_FROM", smtp.Address.parse, "an email address")
+    else fail settings.invalid("MAIL_FROM", "it isn't set")
+
+  http_config = http.Config { max_body: 65_536, staff_role, logged_params: ["id"] }
+
+  // Check the settings first, since opening the data may upgrade it, and that can't be undone.
+  http_config.validate(host)
+  _ = mail_relay()
+
+  with saved_state.Store = database.open(store_options) {
+    members.add_admin_from_env("STAFF_EMAIL", "STAFF_PASSWORD", database, role: staff_role)
+    cores.each(config.core_count(port), _ => {
+      with mail.Transport = mail_relay() {
+        http.serve(
+          host,
+          port,
+          http_config,
+          sign_in,
+          http.coded_errors,
+          router => add_routes(edit router, sender),
+          store: database.upkeep(),
+        )
+      }
+    })
+  }
+}

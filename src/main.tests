@@ -1,0 +1,26 @@
+// These tests find each route by themselves, including any that's added later.
+import server/access_test { Customer }
+import server/request_search
+import server/scenarios
+import ./helpers { new_member, log_in, teller, with_server }
+
+with scenarios
+
+fn set_up_customer(name: Str) -> Customer {
+  (member, spare) = (new_member(name), log_in(name))
+  Customer {
+    people: [member],
+    staff: [teller()],
+    staff_only: ["/staff/*"],
+    leavers: [(spare, spare.new_request("POST", "/logout", ""))],
+  }
+}
+
+test "each route keeps members apart" {
+  set_time_limit(5m)
+  access_test.run(with_server, set_up_customer)
+}
+
+test "no sequence of requests breaks a rule" (seed: request_search.Seed) {
+  request_search.run(with_server, seed, set_up_customer)
+}
