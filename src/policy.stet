@@ -1,0 +1,37 @@
+// The credit union's own choices, which come from the server's settings.
+import settings
+import time { Date, TimeOfDay }
+import tzdata
+import zone { Zone }
+import ./calendar { Calendar }
+
+pub data Policy { calendar: Calendar }
+
+pub fn from_settings() -> Policy {
+  calendar = Calendar {
+    zone: settings.parsed("TIME_ZONE", tzdata.load, "a zone such as America/Chicago")
+      else Zone.new_utc(),
+    cutoff: settings.parsed("CUTOFF", parse_cutoff, "a time after midnight, such as 17:00"),
+    holidays: settings.parsed("HOLIDAYS", parse_dates, "dates such as 2027-07-05,2027-09-06")
+      else [],
+  }
+
+  Policy { calendar }
+}
+
+// Whoever writes 00:00 may mean the end of the day, but it would put every deposit on the next.
+fn parse_cutoff(text: Str) -> TimeOfDay? {
+  cutoff = try TimeOfDay.parse(text)
+  if cutoff.ms_since_midnight() > 0 { cutoff } else { none }
+}
+
+fn parse_dates(text: Str) -> List<Date>? {
+  var dates = List<Date>()
+  for item in text.split(',') { dates.push(try Date.parse(item.trim())) }
+  dates
+}
+
+expect parse_cutoff("17:00") == TimeOfDay.of(17, 0, 0)
+expect parse_cutoff(each("00:00", "5pm", "25:00")) is none
+expect parse_dates("2027-07-05, 2027-09-06")?.size == 2
+expect parse_dates("2027-07-05,2027-02-30") is none
