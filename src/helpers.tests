@@ -1,6 +1,7 @@
 // Steps that the scenes share. A scene runs the real server on a simulated network, disk and clock,
 // and begins on Monday 2027-03-01 just after 09:00 UTC.
 import json
+import multipart
 import server/scenarios {
   Checkpoint, Reply, TestClient, anonymous, as_user, becomes_true, checkpoint, last_as_reply,
   mail_relay_address,
@@ -50,4 +51,45 @@ pub fn new_member(name: Str, daily_limit: Str = "1000") -> TestClient {
   expect invite(teller(), name, daily_limit).status() == 201
   expect use_code(mailed_code(since, name), "{name} password").status() == 204
   log_in(name)
+}
+
+// What the capture app would upload for one check. Each image is a header and then `photo`.
+pub data Check {
+  keyed: Text,
+  read: Text,
+  is_endorsed: Bool = true,
+  account_line: Text = "T123456780T 4455667U 1001",
+  photo: Text = "pixels",
+}
+
+pub fn good(amount: Str) -> Check { Check { keyed: amount, read: amount } }
+
+pub fn Check.front(self) -> List<u8> { concat([[0xff, 0xd8, 0xff], "front {@photo}"]) }
+pub fn Check.back(self) -> List<u8> { concat([[0x89], "PNG\r\n", [0x1a], "\nback {@photo}"]) }
+
+pub fn Check.send(self, client: TestClient, path: Str) -> Reply {
+  line = json.quote(@account_line)
+  record = "\{\"read_amount\":{@read},\"account_line\":{line},\"endorsement_found\":{@is_endorsed}}"
+  form = multipart.encode([
+    :field("amount", @keyed),
+    :field("capture", record),
+    :file("front", "front.jpg", "image/jpeg", @front()),
+    :file("back", "back.png", "image/png", @back()),
+  ]) catch _ {
+    panic("these parts can be encoded")
+  }
+
+  client.with_header("content-type", form.content_type).call_with_bytes("POST", path, form.body)
+}
+
+pub fn Check.deposit(self, client: TestClient) -> Reply { @send(client, "/deposits") }
+
+// Returns an item's status, and then the reasons for it.
+pub fn outcome(item: Reply) -> Text {
+  var words = item.text_at("status")
+  for i in 0..item.int_at("original.reasons.size") {
+    words.add(" {item.text_at("original.reasons.{i}.code")}")
+  }
+
+  words
 }

@@ -5,6 +5,7 @@ import cores
 import settings
 import smtp
 import system
+import server/attachments
 import server/auth
 import server/config
 import server/http
@@ -12,14 +13,19 @@ import server/mail
 import server/members
 import server/saved_state
 import ./accounts
+import ./deposits
+import ./policy
 import ./state { database, staff_role }
 
 const store_options: saved_state.Options = saved_state.Options {
   members: members.Options { names: :confirmed_emails },
+  // Images are never deleted, so this has to last a member for years.
+  files: attachments.Options { max_bytes_per_owner: 50 << 30 },
 }
 
 fn add_routes(edit router: http.Router<Text>, sender: smtp.Address) {
   accounts.add_routes(edit router)
+  deposits.add_routes(edit router)
   router.health("/healthz", () => true)
   router.background(() => accounts.send_codes(sender))
 }
@@ -45,8 +51,9 @@ fn main() {
   // Check the settings first, since opening the data may upgrade it, and that can't be undone.
   http_config.validate(host)
   _ = mail_relay()
+  given_policy = settings.give(policy.from_settings())
 
-  with saved_state.Store = database.open(store_options) {
+  with settings.Given = given_policy, saved_state.Store = database.open(store_options) {
     members.add_admin_from_env("STAFF_EMAIL", "STAFF_PASSWORD", database, role: staff_role)
     cores.each(config.core_count(port), _ => {
       with mail.Transport = mail_relay() {

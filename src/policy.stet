@@ -7,6 +7,8 @@ import ./calendar { Calendar }
 
 pub data Policy { calendar: Calendar }
 
+pub fn current() -> Frozen<Policy> { settings.Given<Policy>.get() }
+
 pub fn from_settings() -> Policy {
   calendar = Calendar {
     zone: settings.parsed("TIME_ZONE", tzdata.load, "a zone such as America/Chicago")

@@ -1,7 +1,14 @@
-// The stored data, and the rules that every change to it has to follow.
-import server/http { SignedIn }
+// The stored data, and the rules that every change to it has to follow. The tables are private:
+// intake.stet changes them, and access.stet says who may see what.
+part access, intake
+
+import error
+import time { Date }
+import server/http { MaybeStaff, SignedIn }
 import server/saved_state { Tx }
 import server/store
+import ./decision
+import ./item { Attempt, Item, Upload }
 import ./money { Amount }
 
 pub const staff_role = 1
@@ -11,6 +18,8 @@ pub data Account { daily_limit: Amount }
 
 pub type State {
   accounts: store.Table<Text, Account> = store.Table(),  // by member id
+  items: store.Table<Text, Item> = store.Table(),
+  day_totals: store.Table<(Text, Date), Amount> = store.Table(),  // by member id and business day
 }
 
 pub State is store.Tables
@@ -20,19 +29,54 @@ pub const database = saved_state.Database<State>.new()
 pub State is saved_state.Stored {
   keeps_members = true
   keeps_jobs = true
+  keeps_files = true
 
   fn rules(before: State, after: State, edit tx: Tx) {
     // A new table won't compile until it's listed here.
-    State { accounts } = after
+    State { accounts, items, day_totals } = after
 
     staff_set_limits =
       tx.role >= staff_role or accounts.all_changes(before.accounts, (_, was, now) => was == now)
     tx.guard_rule("only staff set a daily limit", staff_set_limits)
+
+    only_own_items = items.all_changes(before.items, (_, was, now) => {
+      was == now or now?.member_id == tx.user_id
+    })
+
+    tx.guard_rule("only its member saves an item, and nobody removes one", only_own_items)
+
+    only_good_items = items.all_changes(before.items, (_, was, now) => {
+      was == now
+        or (now is some(item) and (not item.is_accepted() or is_good(item.latest().upload)))
+    })
+
+    tx.guard_rule("an accepted item is endorsed, and its amounts match", only_good_items)
+
+    // The daily limit takes two rules. The first keeps each total right, and the second limits it.
+    totals_add_up = items.totals_match(
+      before.items,
+      key: item => (item.member_id, item.latest().business_day),
+      amount: item => item.accepted_amount().units,
+      totals: day_totals,
+      totals_before: before.day_totals,
+      total: total => total.units,
+    )
+    tx.guard_rule("a day's total is the sum of its accepted items", totals_add_up)
+
+    within_limit = day_totals.all_changes(before.day_totals, ((member_id, _), was, now) => {
+      was == now
+        or (accounts.get(member_id) is some(account) and (now else 0) <= account.daily_limit)
+    })
+
+    tx.guard_rule("nothing is accepted past the daily limit", within_limit)
   }
+}
+
+// This is written apart from decision.stet, so that a slip there breaks a rule.
+fn is_good(upload: Upload) -> Bool {
+  upload.capture.endorsement_found and upload.keyed.units == upload.capture.read_amount.units
 }
 
 pub fn State.set_daily_limit(edit self, member_id: Str, daily_limit: Amount) {
   @accounts.put(member_id, Account { daily_limit })
 }
-
-pub fn State.own_account(self, caller: SignedIn<Text>) -> Account? { @accounts.get(caller.id) }

@@ -1,5 +1,8 @@
 // These tests break each rule in `State.rules` on purpose. The routes never do, so nothing else
 // would notice if a rule were weakened or removed.
+import server/attachments { fake_file }
+import ./decision { Capture, KeyedAmount }
+import ./item { Image }
 
 // Returns the name of the rule that this edit breaks, if any.
 fn broken_rule(before: State, take tx: Tx, make_edit: fn(edit State)) -> Text? {
@@ -18,4 +21,64 @@ test "only staff set a daily limit" {
   expect broken_rule(State {}, as_staff(), state => state.set_daily_limit("ann", 100)) is none
   expect broken_rule(State {}, as_member("ann"), state => state.set_daily_limit("ann", 100))
     == "only staff set a daily limit"
+}
+
+fn upload_of(keyed: KeyedAmount, read_amount: Amount? = none, is_endorsed: Bool = true) -> Upload {
+  image = Image { file: fake_file(), format: :jpeg }
+  capture = Capture {
+    read_amount: read_amount else keyed,
+    account_line: "T1T 2U 3",
+    endorsement_found: is_endorsed,
+  }
+
+  Upload { keyed, capture, front: image, back: image }
+}
+
+// Ann has a limit of 100. Her item "good" for 60 was accepted at noon, and "bad" was rejected.
+fn ann_at_noon() -> State {
+  var state = State {}, tx = as_member("ann")
+  state.set_daily_limit("ann", 100)
+  _ = state.deposit(edit tx, "good", upload_of(60), time.date(noon))
+  _ = state.deposit(edit tx, "bad", upload_of(10, is_endorsed: false), time.date(noon))
+  state
+}
+
+fn accepted(upload: Upload) -> Attempt {
+  Attempt { upload, decided_at: noon, business_day: time.date(noon), reasons: [] }
+}
+
+// Saves a new item of Ann's as accepted, without deciding on it.
+fn State.force_accept(edit self, upload: Upload) {
+  item = Item { member_id: "ann", original: accepted(upload) }
+  @items.insert("new", item)
+  @follow_decision(item)
+}
+
+fn broken_by_ann(make_edit: fn(edit State)) -> Text? {
+  broken_rule(ann_at_noon(), as_member("ann"), make_edit)
+}
+
+test "only its member saves an item, and nobody removes one" {
+  rule = "only its member saves an item, and nobody removes one"
+  expect broken_by_ann(state => state.force_accept(upload_of(1))) is none
+  expect broken_by_ann(state => state.items.remove("bad")) == rule
+  expect broken_rule(ann_at_noon(), as_member("bo"), state => state.force_accept(upload_of(1)))
+    == rule
+}
+
+test "an accepted item is endorsed, and its amounts match" {
+  upload = each(upload_of(1, is_endorsed: false), upload_of(1, 1.01), upload_of(1, 0.99))
+  expect broken_by_ann(state => state.force_accept(upload))
+    == "an accepted item is endorsed, and its amounts match"
+}
+
+test "a day's total is the sum of its accepted items" {
+  expect broken_by_ann(state => state.day_totals.put(("ann", time.date(noon)), 0))
+    == "a day's total is the sum of its accepted items"
+}
+
+test "nothing is accepted past the daily limit" {
+  expect broken_by_ann(state => state.force_accept(upload_of(40))) is none
+  expect broken_by_ann(state => state.force_accept(upload_of(40.01)))
+    == "nothing is accepted past the daily limit"
 }
