@@ -16,20 +16,29 @@ pub fn add_routes(edit router: http.Router<Text>) {
   // Parsing and hashing two large images can take more than the usual CPU time.
   router.with(http.Options { max_body: upload_form.max_form_bytes, cpu: 2s }, group => {
     group.write("POST /deposits", deposit)
+    group.write("POST /deposits/:id/correction", correct)
   })
 }
 
 fn show(viewer: MaybeStaff<Text>, request: Request, id: Str) -> ItemView {
-  database.read(request, state => ItemView(id, state.visible_item(viewer, id)))
+  now = Clock.now()
+  database.read(request, state => ItemView(id, state.visible_item(viewer, id), now))
 }
 
 // A rejected upload makes an item too, so it also gets 201.
 fn deposit(caller: SignedIn<Text>, form: multipart.Form) -> Created<ItemView> {
   Created(receive(caller, form, (state, tx, upload) => {
-    id = tx.new_id()
-    business_day = policy.current().calendar.business_day(tx.now)
-    ItemView(id, state.deposit(edit tx, id, upload, business_day))
+    (id, window) = (tx.new_id(), policy.current().correction_window)
+    item = state.deposit(edit tx, id, upload, policy.business_day(tx.now), window)
+    ItemView(id, item, tx.now)
   }))
+}
+
+fn correct(caller: SignedIn<Text>, id: Str, form: multipart.Form) -> ItemView {
+  receive(caller, form, (state, tx, upload) => {
+    item = state.correct(edit tx, id, upload, policy.business_day(tx.now))
+    ItemView(id, item, tx.now)
+  })
 }
 
 // Stores the form's images, and then runs `save` as one change. The images are deleted again unless

@@ -64,6 +64,8 @@ pub data Check {
 
 pub fn good(amount: Str) -> Check { Check { keyed: amount, read: amount } }
 
+pub fn unendorsed(amount: Str) -> Check { Check { ..good(amount), is_endorsed: false } }
+
 pub fn Check.front(self) -> List<u8> { concat([[0xff, 0xd8, 0xff], "front {@photo}"]) }
 pub fn Check.back(self) -> List<u8> { concat([[0x89], "PNG\r\n", [0x1a], "\nback {@photo}"]) }
 
@@ -84,11 +86,16 @@ pub fn Check.send(self, client: TestClient, path: Str) -> Reply {
 
 pub fn Check.deposit(self, client: TestClient) -> Reply { @send(client, "/deposits") }
 
+pub fn Check.correct(self, client: TestClient, id: Str) -> Reply {
+  @send(client, "/deposits/{id}/correction")
+}
+
 // Returns an item's status, and then the reasons for it.
 pub fn outcome(item: Reply) -> Text {
+  latest = if item.json_at("correction") == "null" { "original" } else { "correction" }
   var words = item.text_at("status")
-  for i in 0..item.int_at("original.reasons.size") {
-    words.add(" {item.text_at("original.reasons.{i}.code")}")
+  for i in 0..item.int_at("{latest}.reasons.size") {
+    words.add(" {item.text_at("{latest}.reasons.{i}.code")}")
   }
 
   words

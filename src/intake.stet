@@ -3,11 +3,41 @@
 part of state
 
 // Makes a new item from the caller's upload.
-pub fn State.deposit(edit self, edit tx: Tx, id: Str, upload: Upload, business_day: Date) -> Item {
-  item = Item { member_id: tx.user_id, original: @decide(tx, upload, business_day) }
+pub fn State.deposit(
+  edit self,
+  edit tx: Tx,
+  id: Str,
+  upload: Upload,
+  business_day: Date,
+  correction_window: Duration,
+) -> Item {
+  original = @decide(tx, upload, business_day)
+  item = Item { member_id: tx.user_id, original, correction_window }
   @items.insert(id, item)
   @follow_decision(item)
   item
+}
+
+// Uses up the one correction of the caller's item, whether or not the new upload is accepted.
+pub fn State.correct(edit self, edit tx: Tx, id: Str, upload: Upload, business_day: Date) -> Item {
+  var item = error.found(@items.get(id))
+  if item.member_id != tx.user_id { fail error.not_found() }
+  if item.correction_refusal(tx.now) is some(refusal) { fail refused(refusal) }
+
+  item.correction = @decide(tx, upload, business_day)
+  @items.put(id, item)
+  @follow_decision(item)
+  item
+}
+
+fn refused(refusal: Refusal) -> error.Error {
+  match refusal {
+    :not_rejected => error.conflict("This item was accepted as it was.", code: "not_rejected")
+    :already_corrected =>
+      error.conflict("This item has had its one correction.", code: "already_corrected")
+    :window_closed =>
+      error.conflict("The time to correct this item is over.", code: "window_closed")
+  }
 }
 
 fn State.decide(self, tx: Tx, upload: Upload, business_day: Date) -> Attempt {

@@ -13,14 +13,41 @@ pub data Attempt { upload: Upload, decided_at: Moment, business_day: Date, reaso
 
 pub fn Attempt.is_accepted(self) -> Bool { @reasons.is_empty() }
 
-pub data Item { member_id: Text, original: Attempt }
+// `correction_window` is saved with the item, so that a change of setting can't move a deadline
+// that the member has been told.
+pub data Item {
+  member_id: Text,
+  original: Attempt,
+  correction_window: Duration,
+  correction: Attempt? = none,
+}
 
 // The attempt whose decision stands.
-pub fn Item.latest(self) -> read Attempt { @original }
+pub fn Item.latest(self) -> read Attempt {
+  if @correction is some(correction) { correction } else { @original }
+}
 
 pub fn Item.is_accepted(self) -> Bool { @latest().is_accepted() }
 
 // What the item adds to its member's total for its business day.
 pub fn Item.accepted_amount(self) -> Amount {
   if @is_accepted() { @latest().upload.keyed } else { 0 }
+}
+
+// The first moment at which a correction is late.
+pub fn Item.window_ends(self) -> Moment { @original.decided_at + @correction_window }
+
+pub type Refusal = not_rejected | already_corrected | window_closed
+
+// Returns none if the item may be corrected now.
+pub fn Item.correction_refusal(self, now: Moment) -> Refusal? {
+  claim (result is none)
+    == (@original.reasons.size > 0
+      and @correction is none
+      and now - @original.decided_at < @correction_window)
+
+  if @original.is_accepted() { return :not_rejected }
+  if @correction is not none { return :already_corrected }
+  if now >= @window_ends() { return :window_closed }
+  none
 }

@@ -17,14 +17,24 @@ pub data AttemptView {
   reasons: List<ReasonView>,
 }
 
-pub data ItemView { id: Text, status: Status, original: AttemptView }
+// `correctable_until` is none unless the item may be corrected now.
+pub data ItemView {
+  id: Text,
+  status: Status,
+  correctable_until: Moment?,
+  original: AttemptView,
+  correction: AttemptView?,
+}
+
 pub ItemView is Json { writes_null = true }
 
-pub fn ItemView.new(id: Str, item: Item) -> ItemView {
+pub fn ItemView.new(id: Str, item: Item, now: Moment) -> ItemView {
   ItemView {
     id,
     status: if item.is_accepted() { :accepted } else { :rejected },
+    correctable_until: if item.correction_refusal(now) is none { item.window_ends() } else { none },
     original: AttemptView(item.original),
+    correction: item.correction.map(attempt => AttemptView(attempt)),
   }
 }
 

@@ -2,13 +2,15 @@
 import server/access_test { Customer }
 import server/request_search
 import server/scenarios
-import ./helpers { good, new_member, log_in, teller, with_server }
+import ./helpers { good, new_member, log_in, teller, unendorsed, with_server }
 
 with scenarios
 
 fn set_up_customer(name: Str) -> Customer {
   (member, spare) = (new_member(name), log_in(name))
   _ = good("10").deposit(member)
+  _ = good("20").correct(member, unendorsed("20").deposit(member).text_at("id"))
+  _ = unendorsed("30").deposit(member)
   Customer {
     people: [member],
     staff: [teller()],

@@ -5,9 +5,11 @@ import tzdata
 import zone { Zone }
 import ./calendar { Calendar }
 
-pub data Policy { calendar: Calendar }
+pub data Policy { calendar: Calendar, correction_window: Duration }
 
 pub fn current() -> Frozen<Policy> { settings.Given<Policy>.get() }
+
+pub fn business_day(now: Moment) -> Date { current().calendar.business_day(now) }
 
 pub fn from_settings() -> Policy {
   calendar = Calendar {
@@ -18,7 +20,12 @@ pub fn from_settings() -> Policy {
       else [],
   }
 
-  Policy { calendar }
+  correction_window = settings.duration("CORRECTION_WINDOW") else 72h
+  if not (1s <= correction_window <= 24h * 365) {
+    fail settings.invalid("CORRECTION_WINDOW", "it has to be from 1s to 365d")
+  }
+
+  Policy { calendar, correction_window }
 }
 
 // Whoever writes 00:00 may mean the end of the day, but it would put every deposit on the next.

@@ -8,7 +8,7 @@ import server/http { MaybeStaff, SignedIn }
 import server/saved_state { Tx }
 import server/store
 import ./decision
-import ./item { Attempt, Item, Upload }
+import ./item { Attempt, Item, Refusal, Upload }
 import ./money { Amount }
 
 pub const staff_role = 1
@@ -52,6 +52,15 @@ pub State is saved_state.Stored {
 
     tx.guard_rule("an accepted item is endorsed, and its amounts match", only_good_items)
 
+    corrected_once = items.all_changes(before.items, (_, was, now) => match (was, now) {
+      (none, some(item)) => item.correction is none and item.original.decided_at == tx.now
+      (some(old_item), some(item)) =>
+        old_item == item or is_timely_correction(old_item, item, tx.now)
+      else => true
+    })
+
+    tx.guard_rule("an item changes only by one correction, within its window", corrected_once)
+
     // The daily limit takes two rules. The first keeps each total right, and the second limits it.
     totals_add_up = items.totals_match(
       before.items,
@@ -72,9 +81,16 @@ pub State is saved_state.Stored {
   }
 }
 
-// This is written apart from decision.stet, so that a slip there breaks a rule.
+// These two are written apart from decision.stet and item.stet, so that a slip there breaks a rule.
 fn is_good(upload: Upload) -> Bool {
   upload.capture.endorsement_found and upload.keyed.units == upload.capture.read_amount.units
+}
+
+fn is_timely_correction(before: Item, after: Item, now: Moment) -> Bool {
+  before.original.reasons.size > 0
+    and before.correction is none
+    and now < before.original.decided_at + before.correction_window
+    and after == Item { ..before, correction: after.correction }
 }
 
 pub fn State.set_daily_limit(edit self, member_id: Str, daily_limit: Amount) {

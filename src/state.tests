@@ -34,12 +34,13 @@ fn upload_of(keyed: KeyedAmount, read_amount: Amount? = none, is_endorsed: Bool 
   Upload { keyed, capture, front: image, back: image }
 }
 
-// Ann has a limit of 100. Her item "good" for 60 was accepted at noon, and "bad" was rejected.
+// Ann has a limit of 100. Her item "good" for 60 was accepted at noon, and "bad" was rejected,
+// with an hour to correct it.
 fn ann_at_noon() -> State {
   var state = State {}, tx = as_member("ann")
   state.set_daily_limit("ann", 100)
-  _ = state.deposit(edit tx, "good", upload_of(60), time.date(noon))
-  _ = state.deposit(edit tx, "bad", upload_of(10, is_endorsed: false), time.date(noon))
+  _ = state.deposit(edit tx, "good", upload_of(60), time.date(noon), 1h)
+  _ = state.deposit(edit tx, "bad", upload_of(10, is_endorsed: false), time.date(noon), 1h)
   state
 }
 
@@ -49,7 +50,7 @@ fn accepted(upload: Upload) -> Attempt {
 
 // Saves a new item of Ann's as accepted, without deciding on it.
 fn State.force_accept(edit self, upload: Upload) {
-  item = Item { member_id: "ann", original: accepted(upload) }
+  item = Item { member_id: "ann", original: accepted(upload), correction_window: 1h }
   @items.insert("new", item)
   @follow_decision(item)
 }
@@ -81,4 +82,36 @@ test "nothing is accepted past the daily limit" {
   expect broken_by_ann(state => state.force_accept(upload_of(40))) is none
   expect broken_by_ann(state => state.force_accept(upload_of(40.01)))
     == "nothing is accepted past the daily limit"
+}
+
+// Saves a rejected correction, without asking whether the item may have one.
+fn State.force_correct(edit self, id: Str, keyed: KeyedAmount = 5) {
+  attempt = Attempt { ..accepted(upload_of(keyed)), reasons: [:over_daily_limit] }
+  expect @items.update(id, item => { item.correction = attempt })
+}
+
+test "an item changes only by one correction, within its window" {
+  rule = "an item changes only by one correction, within its window"
+  var state = ann_at_noon()
+  expect broken_rule(state, as_member("ann", noon + 1h - 1ms), it => it.force_correct("bad"))
+    is none
+  expect broken_rule(state, as_member("ann", noon + 1h), it => it.force_correct("bad")) == rule
+  expect broken_by_ann(it => it.force_correct("good")) == rule
+  expect broken_by_ann(it => {
+    _ = it.items.update("bad", item => { item.correction_window = 2h })
+  }) == rule
+
+  state.force_correct("bad")
+  expect broken_rule(state, as_member("ann"), it => it.force_correct("bad", 6)) == rule
+}
+
+test "a correction is taken until the last millisecond of the window" {
+  var state = ann_at_noon(), late = as_member("ann", noon + 1h)
+  expect state.correct(edit late, "bad", upload_of(10), time.date(noon)) fails error.Error {
+    status: 409,
+    ..,
+  }
+
+  var in_time = as_member("ann", noon + 1h - 1ms)
+  expect state.correct(edit in_time, "bad", upload_of(10), time.date(noon)).is_accepted()
 }

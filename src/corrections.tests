@@ -1,0 +1,105 @@
+import tasks
+import server/scenarios { Reply, TestClient, kill, move_clock, start }
+import ./helpers {
+  Check, good, new_member, outcome, teller, unendorsed, with_server, with_settings,
+}
+
+with scenarios
+
+fn rejected_item(member: TestClient) -> Text { unendorsed("10").deposit(member).text_at("id") }
+
+// Returns the code with which a good correction is refused, and expects it to change nothing.
+fn refusal(member: TestClient, id: Str) -> Text {
+  before = member.get("/deposits/{id}").body
+  reply = good("10").correct(member, id)
+  expect reply.status() == 409
+  expect member.get("/deposits/{id}").body == before
+  reply.text_at("error")
+}
+
+test "a correction can get an item accepted, and the first upload stays on record" {
+  with_server(() => {
+    ann = new_member("ann")
+    item = Check { keyed: "12", read: "21" }.deposit(ann)
+    expect item.text_at("correctable_until").starts_with("2027-03-04T09:0")
+
+    corrected = good("21").correct(ann, item.text_at("id"))
+    expect corrected.status() == 200 and outcome(corrected) == "accepted"
+    expect corrected.text_at("id") == item.text_at("id")
+    expect corrected.json_at("original") == item.json_at("original")
+    expect corrected.json_at("correction.amount") == "21.00"
+    expect corrected.json_at("correctable_until") == "null"
+  })
+}
+
+test "a second correction is refused, whatever became of the first" {
+  with_server(() => {
+    ann = new_member("ann")
+    (mended, spoiled) = (rejected_item(ann), rejected_item(ann))
+    expect outcome(good("10").correct(ann, mended)) == "accepted"
+    expect outcome(Check { keyed: "1", read: "10" }.correct(ann, spoiled))
+      == "rejected amount_mismatch"
+    expect refusal(ann, mended) == "already_corrected"
+    expect refusal(ann, spoiled) == "already_corrected"
+  })
+}
+
+test "an accepted item can't be corrected" {
+  with_server(() => {
+    ann = new_member("ann")
+    expect refusal(ann, good("10").deposit(ann).text_at("id")) == "not_rejected"
+  })
+}
+
+test "each item's window starts at its own rejection, and outlasts a change of setting" {
+  with_settings(["CORRECTION_WINDOW=2h"], () => {
+    ann = new_member("ann")
+    first = rejected_item(ann)
+    move_clock(1m)
+    second = rejected_item(ann)
+
+    kill()
+    start([each("CORRECTION_WINDOW=1m", "CORRECTION_WINDOW=9d")])
+    move_clock(119m)
+    expect ann.get("/deposits/{first}").json_at("correctable_until") == "null"
+    expect refusal(ann, first) == "window_closed"
+    expect outcome(good("10").correct(ann, second)) == "accepted"
+  })
+}
+
+test "an unreadable form, or someone else's, doesn't use up the correction" {
+  with_server(() => {
+    ann = new_member("ann")
+    id = rejected_item(ann)
+    expect Check { keyed: "ten", read: "10" }.correct(ann, id).status() == 400
+    expect good("10").correct(new_member("bo"), id).status() == 404
+    expect good("10").correct(teller(), id).status() == 404
+    expect outcome(good("10").correct(ann, id)) == "accepted"
+  })
+}
+
+test "a correction counts toward the business day on which it arrives" {
+  with_server(() => {
+    ann = new_member("ann", "100")
+    _ = good("100").deposit(ann)
+    (early, later) = (good("70").deposit(ann).text_at("id"), good("70").deposit(ann).text_at("id"))
+    expect outcome(good("70").correct(ann, early)) == "rejected over_daily_limit"
+
+    move_clock(24h)
+    corrected = good("70").correct(ann, later)
+    expect outcome(corrected) == "accepted"
+    expect corrected.text_at("correction.business_day") == "2027-03-02"
+    expect outcome(good("30.01").deposit(ann)) == "rejected over_daily_limit"
+    expect outcome(good("30").deposit(ann)) == "accepted"
+  })
+}
+
+test "of two corrections that arrive together, one is taken" {
+  with_server(() => {
+    ann = new_member("ann")
+    id = rejected_item(ann)
+    replies = simulate(only: [], () => tasks.map_index(2, i => good("1{i}").correct(ann, id)))
+    expect replies.map(reply => reply.status()).sorted() == [200, 409]
+    expect replies.any(reply => reply.body == ann.get("/deposits/{id}").body)
+  })
+}
