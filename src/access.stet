@@ -13,3 +13,13 @@ pub fn State.visible_item(self, viewer: MaybeStaff<Text>, id: Str) -> Item {
   if item.member_id != viewer.caller.id and viewer.staff is none { fail error.not_found() }
   item
 }
+
+// The caller's items with their ids, newest first.
+pub fn State.own_items(
+  self,
+  caller: SignedIn<Text>,
+  wanted: WantedPage,
+) -> store.Page<(Text, Item)> {
+  rows = @items.all_with_key(it => it.member, caller.id).reversed()
+  rows.page<(Text, Item)>(wanted.from, wanted.limit, (id, item) => (id, item))
+}

@@ -1,5 +1,5 @@
 import tasks
-import server/scenarios { Reply, TestClient, kill, move_clock, start }
+import server/scenarios { Reply, TestClient, count_files_containing, kill, move_clock, start, wait }
 import ./helpers {
   Check, good, new_member, outcome, teller, unendorsed, with_server, with_settings,
 }
@@ -101,5 +101,16 @@ test "of two corrections that arrive together, one is taken" {
     replies = simulate(only: [], () => tasks.map_index(2, i => good("1{i}").correct(ann, id)))
     expect replies.map(reply => reply.status()).sorted() == [200, 409]
     expect replies.any(reply => reply.body == ann.get("/deposits/{id}").body)
+  })
+}
+
+test "a refused correction's images aren't kept" {
+  with_server(() => {
+    ann = new_member("ann")
+    id = Check { ..good("10"), photo: "first-photo" }.deposit(ann).text_at("id")
+    expect Check { ..good("10"), photo: "second-photo" }.correct(ann, id).status() == 409
+    wait(1m)
+    expect count_files_containing("first-photo") == 2
+    expect count_files_containing("second-photo") == 0
   })
 }

@@ -1,4 +1,6 @@
 // The routes by which members deposit checks, and see what became of them.
+import error
+import json { Json }
 import multipart
 import server/attachments
 import server/http { Created, MaybeStaff, Request, SignedIn }
@@ -6,12 +8,15 @@ import server/saved_state { Tx }
 import server/verbs { Verbs }
 import ./item { Image, Upload }
 import ./item_view { ItemView }
+import ./paging { WantedPage }
 import ./policy
 import ./state { State, database }
 import ./upload_form
 
 pub fn add_routes(edit router: http.Router<Text>) {
+  router.read("GET /deposits", list)
   router.read("GET /deposits/:id", show)
+  router.stream("GET /deposits/:id/images/:name", show_image)
 
   // Parsing and hashing two large images can take more than the usual CPU time.
   router.with(http.Options { max_body: upload_form.max_form_bytes, cpu: 2s }, group => {
@@ -20,9 +25,43 @@ pub fn add_routes(edit router: http.Router<Text>) {
   })
 }
 
+data ItemPage { items: List<ItemView>, next: Text? }
+ItemPage is Json { writes_null = true }
+
+fn list(caller: SignedIn<Text>, request: Request, wanted: WantedPage) -> ItemPage {
+  now = Clock.now()
+  database.read(request, state => {
+    page = state.own_items(caller, wanted)
+    ItemPage { items: page.items.map(((id, item)) => ItemView(id, item, now)), next: page.next }
+  })
+}
+
 fn show(viewer: MaybeStaff<Text>, request: Request, id: Str) -> ItemView {
   now = Clock.now()
   database.read(request, state => ItemView(id, state.visible_item(viewer, id), now))
+}
+
+type ImageName = front | back | corrected_front | corrected_back
+ImageName is Json
+
+fn show_image(
+  viewer: MaybeStaff<Text>,
+  edit out: http.Stream,
+  request: Request,
+  id: Str,
+  name: ImageName,
+) {
+  item = database.read(request, state => state.visible_item(viewer, id))
+  Image { file, format } = match name {
+    :front => item.original.upload.front
+    :back => item.original.upload.back
+    :corrected_front => error.found(item.correction).upload.front
+    :corrected_back => error.found(item.correction).upload.back
+  }
+
+  // Unlike `attachments.show`, this lets no cache keep a picture of a check.
+  folder = database.upload_folder()
+  attachments.send(request, folder, file, format.media_type, "{name}.{format}", edit out)
 }
 
 // A rejected upload makes an item too, so it also gets 201.

@@ -1,6 +1,8 @@
 import tasks
-import server/scenarios { anonymous, kill, move_clock, start, stored_rows }
-import ./helpers { Check, good, new_member, outcome, teller, with_server, with_settings }
+import server/scenarios { anonymous, kill, move_clock, power_loss, start, stored_rows }
+import ./helpers {
+  Check, good, new_member, outcome, teller, unendorsed, with_server, with_settings,
+}
 
 with scenarios
 
@@ -90,5 +92,43 @@ test "uploads that arrive together don't pass the limit between them" {
     ann = new_member("ann", "100")
     replies = simulate(only: [], () => tasks.map_index(3, _ => good("40").deposit(ann)))
     expect replies.map(outcome).sorted() == ["accepted", "accepted", "rejected over_daily_limit"]
+  })
+}
+
+test "a member lists their own items, newest first, a page at a time" {
+  with_server(() => {
+    ann = new_member("ann")
+    ids = ["1", "2", "3"].map(amount => good(amount).deposit(ann).text_at("id"))
+    _ = good("4").deposit(new_member("bo"))
+
+    first = ann.get("/deposits?limit=2")
+    expect first.text_at("items.0.id") == ids[2] and first.text_at("items.1.id") == ids[1]
+    last = ann.get("/deposits?limit=2&from={first.text_at("next")}")
+    expect last.int_at("items.size") == 1 and last.text_at("items.0.id") == ids[0]
+    expect last.json_at("next") == "null"
+  })
+}
+
+test "the images of both uploads are kept with the item, for its member and for staff" {
+  with_server(() => {
+    (ann, bo) = (new_member("ann"), new_member("bo"))
+    (first, second) = (unendorsed("10"), Check { ..good("10"), photo: "retaken" })
+    id = first.deposit(ann).text_at("id")
+    expect ann.get("/deposits/{id}/images/corrected_front").status() == 404
+    _ = second.correct(ann, id)
+
+    power_loss()
+    start([])
+    for client in [ann, teller()] {
+      for (prefix, check) in [("", first), ("corrected_", second)] {
+        front = client.get("/deposits/{id}/images/{prefix}front")
+        expect front.bytes() == check.front() and front.header("content-type") == "image/jpeg"
+        back = client.get("/deposits/{id}/images/{prefix}back")
+        expect back.bytes() == check.back() and back.header("content-type") == "image/png"
+      }
+    }
+
+    expect bo.get("/deposits/{id}/images/front").status() == 404
+    expect ann.get("/deposits/{id}/images/edge").status() == 404
   })
 }

@@ -1,7 +1,8 @@
 // These tests find each route by themselves, including any that's added later.
 import server/access_test { Customer }
 import server/request_search
-import server/scenarios
+import server/scenarios { anonymous }
+import server/two_worlds
 import ./helpers { good, new_member, log_in, teller, unendorsed, with_server }
 
 with scenarios
@@ -9,7 +10,12 @@ with scenarios
 fn set_up_customer(name: Str) -> Customer {
   (member, spare) = (new_member(name), log_in(name))
   _ = good("10").deposit(member)
-  _ = good("20").correct(member, unendorsed("20").deposit(member).text_at("id"))
+  id = unendorsed("20").deposit(member).text_at("id")
+  _ = good("20").correct(member, id)
+  for image in ["front", "back", "corrected_front", "corrected_back"] {
+    _ = member.get("/deposits/{id}/images/{image}")
+  }
+
   _ = unendorsed("30").deposit(member)
   Customer {
     people: [member],
@@ -26,4 +32,16 @@ test "each route keeps members apart" {
 
 test "no sequence of requests breaks a rule" (seed: request_search.Seed) {
   request_search.run(with_server, seed, set_up_customer)
+}
+
+// This runs in two worlds, and Ann deposits in only one. Then Bo and a guest try every route, and
+// the test fails if they're sent anything different.
+test "no other member can tell that Ann made a deposit" {
+  two_worlds.run(with_server, worlds => {
+    (ann, bo) = (new_member("ann"), new_member("bo"))
+
+    // This comes first, since an id has the time in it.
+    _ = good("10").correct(bo, unendorsed("10").deposit(bo).text_at("id"))
+    _ = worlds.secretly(owner: ann, outsiders: [bo, anonymous()], () => good("10").deposit(ann))
+  })
 }

@@ -10,15 +10,22 @@ import server/store
 import ./decision
 import ./item { Attempt, Item, Refusal, Upload }
 import ./money { Amount }
+import ./paging { WantedPage }
 
 pub const staff_role = 1
 
 // A member whom staff have enrolled. Their address and password are in server/members.
 pub data Account { daily_limit: Amount }
 
+pub data ItemIndexes { member: store.Index<Text> }
+
+pub ItemIndexes is store.Indexes<Text, Item> {
+  fn add_keys(edit self, _id: Text, item: Item) { @member.add(item.member_id) }
+}
+
 pub type State {
   accounts: store.Table<Text, Account> = store.Table(),  // by member id
-  items: store.Table<Text, Item> = store.Table(),
+  items: store.Table<Text, Item, store.InMemory, ItemIndexes> = store.Table(),
   day_totals: store.Table<(Text, Date), Amount> = store.Table(),  // by member id and business day
 }
 
