@@ -6,7 +6,7 @@ import server/attachments
 import server/http { Created, MaybeStaff, Request, SignedIn }
 import server/saved_state { Tx }
 import server/verbs { Verbs }
-import ./item { Image, Upload }
+import ./item { Image, Upload, UploadKey }
 import ./item_view { ItemView }
 import ./paging { WantedPage }
 import ./policy
@@ -64,17 +64,33 @@ fn show_image(
   attachments.send(request, folder, file, format.media_type, "{name}.{format}", edit out)
 }
 
+// `attachments.create_many` ignores this header, so each item keeps the keys of its own uploads.
+data UploadHeaders is http.Header { idempotency_key: UploadKey? }
+
 // A rejected upload makes an item too, so it also gets 201.
-fn deposit(caller: SignedIn<Text>, form: multipart.Form) -> Created<ItemView> {
-  Created(receive(caller, form, (state, tx, upload) => {
+fn deposit(
+  caller: SignedIn<Text>,
+  headers: UploadHeaders,
+  form: multipart.Form,
+) -> Created<ItemView> {
+  Created(receive(caller, headers, form, (state, tx, upload) => {
+    if state.find_repeat(tx, upload, none) is some((id, item)) { return ItemView(id, item, tx.now) }
+
     (id, window) = (tx.new_id(), policy.current().correction_window)
     item = state.deposit(edit tx, id, upload, policy.business_day(tx.now), window)
     ItemView(id, item, tx.now)
   }))
 }
 
-fn correct(caller: SignedIn<Text>, id: Str, form: multipart.Form) -> ItemView {
-  receive(caller, form, (state, tx, upload) => {
+fn correct(
+  caller: SignedIn<Text>,
+  id: Str,
+  headers: UploadHeaders,
+  form: multipart.Form,
+) -> ItemView {
+  receive(caller, headers, form, (state, tx, upload) => {
+    if state.find_repeat(tx, upload, id) is some((_, item)) { return ItemView(id, item, tx.now) }
+
     item = state.correct(edit tx, id, upload, policy.business_day(tx.now))
     ItemView(id, item, tx.now)
   })
@@ -84,6 +100,7 @@ fn correct(caller: SignedIn<Text>, id: Str, form: multipart.Form) -> ItemView {
 // it puts them in an item.
 fn receive(
   caller: SignedIn<Text>,
+  headers: UploadHeaders,
   form: multipart.Form,
   save: saved_state.EditWith<State, Upload, ItemView>,
 ) -> ItemView {
@@ -99,6 +116,7 @@ fn receive(
       capture,
       front: Image { file: files[0], format: front.format },
       back: Image { file: files[1], format: back.format },
+      key: headers.idempotency_key,
     }),
   )
 }

@@ -100,3 +100,7 @@ pub fn outcome(item: Reply) -> Text {
 
   words
 }
+
+pub fn with_key(client: TestClient, key: Str) -> TestClient {
+  client.with_header("idempotency-key", key)
+}

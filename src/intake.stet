@@ -30,6 +30,23 @@ pub fn State.correct(edit self, edit tx: Tx, id: Str, upload: Upload, business_d
   item
 }
 
+// If the caller has sent this upload before, returns the item that it went to, with its id.
+// `corrected_id` is the item that it's meant to correct, or none for a new deposit.
+pub fn State.find_repeat(self, tx: Tx, upload: Upload, corrected_id: Str?) -> (Text, Item)? {
+  (id, item) = try @items.find(it => it.upload_key, (tx.user_id, try upload.key))
+  is_repeat = match corrected_id {
+    none => upload.repeats(item.original.upload)
+    some(wanted) =>
+      id == wanted and item.correction is some(earlier) and upload.repeats(earlier.upload)
+  }
+
+  if not is_repeat {
+    fail error.conflict("That idempotency key was used for another upload.", code: "key_reused")
+  }
+
+  (id, item)
+}
+
 fn refused(refusal: Refusal) -> error.Error {
   match refusal {
     :not_rejected => error.conflict("This item was accepted as it was.", code: "not_rejected")

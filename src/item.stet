@@ -6,7 +6,20 @@ import ./money { Amount }
 import ./upload_form { ImageFormat }
 
 pub data Image { file: attachments.File, format: ImageFormat }
-pub data Upload { keyed: KeyedAmount, capture: Capture, front: Image, back: Image }
+
+// An upload's idempotency-key header, by which the app can resend it safely.
+pub type UploadKey = Text where 1 <= it.size <= 255, "must have 1 to 255 bytes"
+
+pub data Upload { keyed: KeyedAmount, capture: Capture, front: Image, back: Image, key: UploadKey? }
+
+// Each upload has files of its own, so this compares the images by their hashes.
+pub fn Upload.repeats(self, earlier: Upload) -> Bool {
+  @key == earlier.key
+    and @keyed == earlier.keyed
+    and @capture == earlier.capture
+    and @front.file.sha256 == earlier.front.file.sha256
+    and @back.file.sha256 == earlier.back.file.sha256
+}
 
 // An upload, and the decision on it. It was accepted if there are no reasons to reject it.
 pub data Attempt { upload: Upload, decided_at: Moment, business_day: Date, reasons: List<Reason> }

@@ -3,15 +3,15 @@ import server/access_test { Customer }
 import server/request_search
 import server/scenarios { anonymous }
 import server/two_worlds
-import ./helpers { good, new_member, log_in, teller, unendorsed, with_server }
+import ./helpers { good, new_member, log_in, teller, unendorsed, with_key, with_server }
 
 with scenarios
 
 fn set_up_customer(name: Str) -> Customer {
   (member, spare) = (new_member(name), log_in(name))
-  _ = good("10").deposit(member)
+  _ = good("10").deposit(with_key(member, "first"))
   id = unendorsed("20").deposit(member).text_at("id")
-  _ = good("20").correct(member, id)
+  _ = good("20").correct(with_key(member, "second"), id)
   for image in ["front", "back", "corrected_front", "corrected_back"] {
     _ = member.get("/deposits/{id}/images/{image}")
   }

@@ -17,10 +17,17 @@ pub const staff_role = 1
 // A member whom staff have enrolled. Their address and password are in server/members.
 pub data Account { daily_limit: Amount }
 
-pub data ItemIndexes { member: store.Index<Text> }
+pub data ItemIndexes {
+  member: store.Index<Text>,
+  upload_key: store.Index<(Text, Text)>,  // by member id and key
+}
 
 pub ItemIndexes is store.Indexes<Text, Item> {
-  fn add_keys(edit self, _id: Text, item: Item) { @member.add(item.member_id) }
+  fn add_keys(edit self, _id: Text, item: Item) {
+    @member.add(item.member_id)
+    if item.original.upload.key is some(key) { @upload_key.add_unique((item.member_id, key)) }
+    if item.correction?.upload.key is some(key) { @upload_key.add_unique((item.member_id, key)) }
+  }
 }
 
 pub type State {

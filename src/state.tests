@@ -31,7 +31,7 @@ fn upload_of(keyed: KeyedAmount, read_amount: Amount? = none, is_endorsed: Bool 
     endorsement_found: is_endorsed,
   }
 
-  Upload { keyed, capture, front: image, back: image }
+  Upload { keyed, capture, front: image, back: image, key: none }
 }
 
 // Ann has a limit of 100. Her item "good" for 60 was accepted at noon, and "bad" was rejected,

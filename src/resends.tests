@@ -1,0 +1,88 @@
+import tasks
+import server/scenarios { Reply, TestClient, move_clock }
+import ./helpers { Check, good, new_member, outcome, unendorsed, with_key, with_server }
+
+with scenarios
+
+test "a resent deposit gets the same item, however late, and uses the limit once" {
+  with_server(() => {
+    ann = new_member("ann", "100")
+    first = good("60").deposit(with_key(ann, "k"))
+    expect good("60").deposit(with_key(ann, "k")).body == first.body
+    expect outcome(good("40").deposit(ann)) == "accepted"
+
+    move_clock(24h * 10)
+    again = good("60").deposit(with_key(ann, "k"))
+    expect again.status() == 201 and again.body == first.body
+    expect ann.get("/deposits").int_at("items.size") == 2
+  })
+}
+
+test "a resent correction isn't a second one" {
+  with_server(() => {
+    ann = new_member("ann")
+    id = unendorsed("10").deposit(with_key(ann, "first")).text_at("id")
+    corrected = good("10").correct(with_key(ann, "second"), id)
+    expect good("10").correct(with_key(ann, "second"), id).body == corrected.body
+    expect good("10").correct(with_key(ann, "third"), id).text_at("error") == "already_corrected"
+
+    // A repeat shows the item as it is now.
+    expect unendorsed("10").deposit(with_key(ann, "first")).body == corrected.body
+  })
+}
+
+test "a key can't be used for another upload, though another member may choose the same key" {
+  with_server(() => {
+    ann = new_member("ann")
+    (first, second, check) = (with_key(ann, "first"), with_key(ann, "second"), unendorsed("10"))
+    (id, other_id) = (check.deposit(first).text_at("id"), check.deposit(ann).text_at("id"))
+    _ = check.correct(second, id)
+
+    for reply in [
+      good("10").deposit(first),
+      Check { ..check, keyed: "11" }.deposit(first),
+      Check { ..check, photo: "retaken" }.deposit(first),
+      check.correct(first, id),
+      check.correct(second, other_id),
+      check.deposit(second),
+    ] {
+      expect reply.status() == 409 and reply.text_at("error") == "key_reused"
+    }
+
+    expect check.deposit(with_key(new_member("bo"), "first")).text_at("id") != id
+  })
+}
+
+test "a resend that overtakes the first upload makes no second item" {
+  with_server(() => {
+    ann = with_key(new_member("ann"), "k")
+    replies = simulate(only: [], () => tasks.map_index(2, _ => good("10").deposit(ann)))
+    expect replies[0].status() == 201 and replies[1].body == replies[0].body
+    expect ann.get("/deposits").int_at("items.size") == 1
+  })
+}
+
+// This runs many times, with a crash, a power loss, a full disk or a failed sync at each write.
+test "whatever fails, an acknowledged upload is kept, and a retry doesn't save it twice" {
+  set_time_limit(5m)
+  with_server(() => {
+    ann = new_member("ann", "100")
+    id = unendorsed("30").deposit(ann).text_at("id")
+    replies = simulate(() => deposit_and_correct(ann, id))
+    for reply in replies {
+      if reply.end is :status(200 | 201) {
+        expect ann.get("/deposits/{reply.text_at("id")}").body == reply.body
+      }
+    }
+
+    [deposited, corrected] = deposit_and_correct(ann, id) else panic("there are two replies")
+    expect outcome(deposited) == "accepted" and outcome(corrected) == "accepted"
+    expect ann.get("/deposits").int_at("items.size") == 2
+    expect ann.get("/deposits/{deposited.text_at("id")}/images/back").bytes() == good("70").back()
+    expect ann.get("/deposits/{id}/images/corrected_front").bytes() == good("30").front()
+  })
+}
+
+fn deposit_and_correct(member: TestClient, id: Str) -> List<Reply> {
+  [good("70").deposit(with_key(member, "d")), good("30").correct(with_key(member, "c"), id)]
+}
