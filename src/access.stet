@@ -23,3 +23,17 @@ pub fn State.own_items(
   rows = @items.all_with_key(it => it.member, caller.id).reversed()
   rows.page<(Text, Item)>(wanted.from, wanted.limit, (id, item) => (id, item))
 }
+
+// `possible_duplicate_of` is the first accepted item for what looks like the same check, unless
+// that's this one. It may be another member's, so only staff see it.
+pub data QueuedItem { id: Text, item: Item, possible_duplicate_of: Text? }
+
+// The items that wait to be posted, in the order that they were accepted.
+pub fn State.queued_items(self, _staff: Staff<Text>, wanted: WantedPage) -> store.Page<QueuedItem> {
+  @queue.all_by(it => it.accepted_at).page(wanted.from, wanted.limit, (id, _) => {
+    item = @items.get(id) else panic("no item is ever removed")
+    same_check = @items.all_by(it => it.accepted_check).under(item.latest().upload.check_identity())
+    [first_id] = same_check.limit(1).keys() else panic("a queued item is an accepted one")
+    QueuedItem { id, item, possible_duplicate_of: if first_id == id { none } else { first_id } }
+  })
+}

@@ -21,6 +21,16 @@ pub fn Upload.repeats(self, earlier: Upload) -> Bool {
     and @back.file.sha256 == earlier.back.file.sha256
 }
 
+// Two uploads of one check have the same digits in their account line, and the same cents.
+pub fn Upload.check_identity(self) -> (Text, Int) {
+  var digits = ""
+  for char in @capture.account_line.chars {
+    if char.is_digit() { digits.push_char(char) }
+  }
+
+  (digits, @capture.read_amount.units)
+}
+
 // An upload, and the decision on it. It was accepted if there are no reasons to reject it.
 pub data Attempt { upload: Upload, decided_at: Moment, business_day: Date, reasons: List<Reason> }
 

@@ -15,6 +15,7 @@ import server/saved_state
 import ./accounts
 import ./deposits
 import ./policy
+import ./posting
 import ./state { database, staff_role }
 
 const store_options: saved_state.Options = saved_state.Options {
@@ -26,6 +27,7 @@ const store_options: saved_state.Options = saved_state.Options {
 fn add_routes(edit router: http.Router<Text>, sender: smtp.Address) {
   accounts.add_routes(edit router)
   deposits.add_routes(edit router)
+  posting.add_routes(edit router)
   router.health("/healthz", () => true)
   router.background(() => accounts.send_codes(sender))
 }

@@ -4,7 +4,7 @@ part access, intake
 
 import error
 import time { Date }
-import server/http { MaybeStaff, SignedIn }
+import server/http { MaybeStaff, SignedIn, Staff }
 import server/saved_state { Tx }
 import server/store
 import ./decision
@@ -19,7 +19,8 @@ pub data Account { daily_limit: Amount }
 
 pub data ItemIndexes {
   member: store.Index<Text>,
-  upload_key: store.Index<(Text, Text)>,  // by member id and key
+  upload_key: store.Index<(Text, Text)>,             // by member id and key
+  accepted_check: store.Index<(Text, Int, Moment)>,  // by `check_identity` and time of acceptance
 }
 
 pub ItemIndexes is store.Indexes<Text, Item> {
@@ -27,13 +28,27 @@ pub ItemIndexes is store.Indexes<Text, Item> {
     @member.add(item.member_id)
     if item.original.upload.key is some(key) { @upload_key.add_unique((item.member_id, key)) }
     if item.correction?.upload.key is some(key) { @upload_key.add_unique((item.member_id, key)) }
+
+    if item.is_accepted() {
+      (digits, cents) = item.latest().upload.check_identity()
+      @accepted_check.add((digits, cents, item.latest().decided_at))
+    }
   }
+}
+
+pub data QueueIndexes { accepted_at: store.Index<Moment> }
+
+pub QueueIndexes is store.Indexes<Text, Moment> {
+  fn add_keys(edit self, _id: Text, accepted_at: Moment) { @accepted_at.add(accepted_at) }
 }
 
 pub type State {
   accounts: store.Table<Text, Account> = store.Table(),  // by member id
   items: store.Table<Text, Item, store.InMemory, ItemIndexes> = store.Table(),
   day_totals: store.Table<(Text, Date), Amount> = store.Table(),  // by member id and business day
+
+  // When each item that waits to be posted was accepted, by its id.
+  queue: store.Table<Text, Moment, store.InMemory, QueueIndexes> = store.Table(),
 }
 
 pub State is store.Tables
@@ -47,7 +62,7 @@ pub State is saved_state.Stored {
 
   fn rules(before: State, after: State, edit tx: Tx) {
     // A new table won't compile until it's listed here.
-    State { accounts, items, day_totals } = after
+    State { accounts, items, day_totals, queue } = after
 
     staff_set_limits =
       tx.role >= staff_role or accounts.all_changes(before.accounts, (_, was, now) => was == now)
@@ -92,8 +107,24 @@ pub State is saved_state.Stored {
     })
 
     tx.guard_rule("nothing is accepted past the daily limit", within_limit)
+
+    accepted_are_queued = items.all_changes(before.items, (id, was, now) => {
+      is_accepted(was) or not is_accepted(now) or queue.has(id)
+    })
+
+    tx.guard_rule("an item is queued when it's accepted", accepted_are_queued)
+
+    queued_once = queue.all_changes(before.queue, (id, was, now) => match (was, now) {
+      (none, some(_)) => is_accepted(items.get(id)) and not is_accepted(before.items.get(id))
+      (some(_), none) => tx.role >= staff_role
+      else => true
+    })
+
+    tx.guard_rule("an item is queued at no other time, and only staff take it off", queued_once)
   }
 }
+
+fn is_accepted(row: Item?) -> Bool { row is some(item) and item.is_accepted() }
 
 // These two are written apart from decision.stet and item.stet, so that a slip there breaks a rule.
 fn is_good(upload: Upload) -> Bool {
@@ -109,4 +140,9 @@ fn is_timely_correction(before: Item, after: Item, now: Moment) -> Bool {
 
 pub fn State.set_daily_limit(edit self, member_id: Str, daily_limit: Amount) {
   @accounts.put(member_id, Account { daily_limit })
+}
+
+pub fn State.take_off_queue(edit self, id: Str) {
+  if not @queue.has(id) { fail error.not_found() }
+  @queue.remove(id)
 }

@@ -52,7 +52,7 @@ fn accepted(upload: Upload) -> Attempt {
 fn State.force_accept(edit self, upload: Upload) {
   item = Item { member_id: "ann", original: accepted(upload), correction_window: 1h }
   @items.insert("new", item)
-  @follow_decision(item)
+  @follow_decision("new", item)
 }
 
 fn broken_by_ann(make_edit: fn(edit State)) -> Text? {
@@ -114,4 +114,24 @@ test "a correction is taken until the last millisecond of the window" {
 
   var in_time = as_member("ann", noon + 1h - 1ms)
   expect state.correct(edit in_time, "bad", upload_of(10), time.date(noon)).is_accepted()
+}
+
+test "an item is queued when it's accepted" {
+  broken = broken_by_ann(state => {
+    state.force_accept(upload_of(1))
+    state.queue.remove("new")
+  })
+
+  expect broken == "an item is queued when it's accepted"
+}
+
+test "an item is queued at no other time, and only staff take it off" {
+  rule = "an item is queued at no other time, and only staff take it off"
+  var state = ann_at_noon()
+  expect broken_rule(state, as_staff(), it => it.queue.remove("good")) is none
+  expect broken_by_ann(it => it.queue.remove("good")) == rule
+
+  state.take_off_queue("good")
+  id = each("good", "bad", "unknown")
+  expect broken_rule(state, as_staff(), it => it.queue.put(id, noon)) == rule
 }

@@ -1,0 +1,56 @@
+// The routes by which staff, or their posting system, work through the accepted items.
+import json { Json }
+import time { Date }
+import server/http { Request, Response, Staff }
+import server/verbs { Verbs }
+import ./money { Amount }
+import ./paging { WantedPage }
+import ./state { QueuedItem, database }
+
+pub fn add_routes(edit router: http.Router<Text>) {
+  router.read("GET /staff/queue", list)
+  router.write("DELETE /staff/queue/:id", finish)
+}
+
+data EntryView {
+  id: Text,
+  member_id: Text,
+  amount: Amount,
+  account_line: Text,
+  business_day: Date,
+  accepted_at: Moment,
+  possible_duplicate_of: Text?,
+}
+
+EntryView is Json { writes_null = true }
+
+fn EntryView.new(queued: QueuedItem) -> EntryView {
+  attempt = queued.item.latest()
+  EntryView {
+    id: queued.id,
+    member_id: queued.item.member_id,
+    amount: attempt.upload.keyed,
+    account_line: attempt.upload.capture.account_line,
+    business_day: attempt.business_day,
+    accepted_at: attempt.decided_at,
+    possible_duplicate_of: queued.possible_duplicate_of,
+  }
+}
+
+data QueuePage { items: List<EntryView>, next: Text? }
+QueuePage is Json { writes_null = true }
+
+// Listing takes nothing off the queue, so a lost reply loses no item.
+fn list(staff: Staff<Text>, request: Request, wanted: WantedPage) -> QueuePage {
+  database.read(request, state => {
+    page = state.queued_items(staff, wanted)
+    QueuePage { items: page.items.map(queued => EntryView(queued)), next: page.next }
+  })
+}
+
+fn finish(staff: Staff<Text>, request: Request, id: Str) -> Response {
+  database.write(request, staff, (state, _) => {
+    state.take_off_queue(id)
+    http.empty(204)
+  })
+}

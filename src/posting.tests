@@ -1,0 +1,73 @@
+import tasks
+import server/scenarios { TestClient, kill, move_clock, start }
+import ./helpers {
+  Check, good, log_in, new_member, outcome, teller, unendorsed, with_key, with_server,
+}
+
+with scenarios
+
+fn queued_ids(staff: TestClient) -> List<Text> {
+  queue = staff.get("/staff/queue")
+  List.filled_by(queue.int_at("items.size"), i => queue.text_at("items.{i}.id"))
+}
+
+test "accepted items are queued in the order of their acceptance, and rejected ones aren't" {
+  with_server(() => {
+    (ann, staff) = (new_member("ann"), teller())
+    mended = Check { keyed: "1", read: "10" }.deposit(ann).text_at("id")
+    _ = unendorsed("30").correct(ann, unendorsed("30").deposit(ann).text_at("id"))
+    direct = good("20").deposit(ann).text_at("id")
+    expect queued_ids(staff) == [direct]
+
+    move_clock(24h)
+    _ = Check { ..good("10"), account_line: "T9T 8U 7" }.correct(ann, mended)
+    expect queued_ids(staff) == [direct, mended]
+
+    cursor = staff.get("/staff/queue?limit=1").text_at("next")
+    page = staff.get("/staff/queue?from={cursor}")
+    expect page.text_at("items.0.member_id") == ann.get("/me").text_at("id")
+    expect page.json_at("items.0.amount") == "10.00"
+    expect page.text_at("items.0.account_line") == "T9T 8U 7"
+    expect page.text_at("items.0.business_day") == "2027-03-02"
+  })
+}
+
+test "an item leaves the queue once, and doesn't come back or free any of the limit" {
+  with_server(() => {
+    (ann, staff) = (with_key(new_member("ann", "10"), "k"), teller())
+    id = good("10").deposit(ann).text_at("id")
+    expect ann.get("/staff/queue").status() == 403
+      and ann.delete("/staff/queue/{id}").status() == 403
+
+    statuses =
+      simulate(only: [], () => tasks.map_index(2, _ => staff.delete("/staff/queue/{id}").status()))
+    expect statuses.sorted() == [204, 404]
+
+    kill()
+    start([])
+    expect outcome(good("10").deposit(ann)) == "accepted"
+    expect queued_ids(staff).is_empty()
+    expect outcome(good("1").deposit(log_in("ann"))) == "rejected over_daily_limit"
+  })
+}
+
+test "a check that was accepted before is marked, whoever sent it and however it's spaced" {
+  with_server(() => {
+    (ann, bo, staff) = (new_member("ann"), new_member("bo"), teller())
+    _ = unendorsed("10").deposit(ann)
+    first = good("10").deposit(ann).text_at("id")
+    _ = good("11").deposit(ann)
+    _ = Check { ..good("10"), account_line: "T123456780T 4455667U 1002" }.deposit(ann)
+    _ = Check { ..good("10"), account_line: "⑆123456780⑆4455667⑈1001" }.deposit(bo)
+
+    queue = staff.get("/staff/queue")
+    for i in 0..3 {
+      expect queue.json_at("items.{i}.possible_duplicate_of") == "null"
+    }
+
+    expect queue.text_at("items.3.possible_duplicate_of") == first
+
+    _ = staff.delete("/staff/queue/{first}")
+    expect staff.get("/staff/queue").text_at("items.2.possible_duplicate_of") == first
+  })
+}
