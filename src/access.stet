@@ -37,3 +37,8 @@ pub fn State.queued_items(self, _staff: Staff<Text>, wanted: WantedPage) -> stor
     QueuedItem { id, item, possible_duplicate_of: if first_id == id { none } else { first_id } }
   })
 }
+
+// Only the queue can make a job, so a handler can't use this to read an item.
+pub fn State.item_for(self, job: jobs.Job<Notice>) -> Item {
+  @items.get(job.value.item_id) else panic("no item is ever removed")
+}

@@ -14,7 +14,7 @@ pub fn State.deposit(
   original = @decide(tx, upload, business_day)
   item = Item { member_id: tx.user_id, original, correction_window }
   @items.insert(id, item)
-  @follow_decision(id, item)
+  @follow_decision(edit tx, id, item)
   item
 }
 
@@ -26,7 +26,7 @@ pub fn State.correct(edit self, edit tx: Tx, id: Str, upload: Upload, business_d
 
   item.correction = @decide(tx, upload, business_day)
   @items.put(id, item)
-  @follow_decision(id, item)
+  @follow_decision(edit tx, id, item)
   item
 }
 
@@ -65,7 +65,10 @@ fn State.decide(self, tx: Tx, upload: Upload, business_day: Date) -> Attempt {
   Attempt { upload, decided_at: tx.now, business_day, reasons }
 }
 
-fn State.follow_decision(edit self, id: Str, item: Item) {
+fn State.follow_decision(edit self, edit tx: Tx, id: Str, item: Item) {
+  notice = Notice { item_id: id, is_correction: item.correction is not none }
+  Notices {}.add(edit tx, item.member_id, notice)
+
   attempt = item.latest()
   if attempt.is_accepted() {
     total = @accepted_on(item.member_id, attempt.business_day) + attempt.upload.keyed

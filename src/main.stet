@@ -14,6 +14,7 @@ import server/members
 import server/saved_state
 import ./accounts
 import ./deposits
+import ./notices
 import ./policy
 import ./posting
 import ./state { database, staff_role }
@@ -30,6 +31,7 @@ fn add_routes(edit router: http.Router<Text>, sender: smtp.Address) {
   posting.add_routes(edit router)
   router.health("/healthz", () => true)
   router.background(() => accounts.send_codes(sender))
+  router.background(() => notices.send_all(sender))
 }
 
 fn sign_in(request: http.SignInRequest) -> auth.SignIn<Text> {

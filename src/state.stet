@@ -3,8 +3,10 @@
 part access, intake
 
 import error
+import json { Json }
 import time { Date }
 import server/http { MaybeStaff, SignedIn, Staff }
+import server/jobs
 import server/saved_state { Tx }
 import server/store
 import ./decision
@@ -52,6 +54,17 @@ pub type State {
 }
 
 pub State is store.Tables
+
+// A decision that has yet to be mailed. notices.stet runs the queue.
+pub data Notice { item_id: Text, is_correction: Bool }
+pub Notice is Json { is_saved = true }
+
+pub data Notices {}
+
+pub Notices is jobs.Queue {
+  name = "notices"
+  Value = Notice
+}
 
 pub const database = saved_state.Database<State>.new()
 

@@ -52,7 +52,8 @@ fn accepted(upload: Upload) -> Attempt {
 fn State.force_accept(edit self, upload: Upload) {
   item = Item { member_id: "ann", original: accepted(upload), correction_window: 1h }
   @items.insert("new", item)
-  @follow_decision("new", item)
+  var tx = as_member("ann")
+  @follow_decision(edit tx, "new", item)
 }
 
 fn broken_by_ann(make_edit: fn(edit State)) -> Text? {

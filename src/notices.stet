@@ -1,0 +1,58 @@
+// Mails a member at each decision. intake.stet adds the job in the change that saves the decision.
+import smtp
+import zone { Zone }
+import server/jobs { Queue }
+import server/mail
+import ./item { Item }
+import ./policy
+import ./state { Notice, Notices, database }
+
+// Runs until the server stops.
+pub fn send_all(sender: smtp.Address) {
+  Notices {}.run_calls(database, :one_peer, job => send(sender, job))
+}
+
+fn send(sender: smtp.Address, job: jobs.Job<Notice>) {
+  item = database.state().item_for(job)
+  member = database.members().get(item.member_id) else panic("no member is ever removed")
+  address = smtp.Address.parse_international(member.name) else panic("enrolling checks the address")
+  Letter { subject, text } = write_letter(job.value, item, policy.current().calendar.zone)
+  jobs.require_sent(mail.try_send(job.idempotency_key, smtp.Mail {
+    sender: smtp.Mailbox { name: "", address: sender },
+    to: [smtp.Mailbox { name: "", address }],
+    subject,
+    text,
+  }))
+}
+
+data Letter { subject: Text, text: Text }
+
+// A letter is about one decision, even if the item has been corrected since. It leaves out the
+// account line, since mail isn't private.
+fn write_letter(notice: Notice, item: Item, local: Zone) -> Letter {
+  (noun, attempt) = if notice.is_correction {
+    ("corrected deposit", item.correction else panic("a correction is saved with its notice"))
+  } else {
+    ("deposit", item.original)
+  }
+
+  verdict = if attempt.is_accepted() { "accepted" } else { "rejected" }
+  subject = "Your {noun} of ${attempt.upload.keyed.text().with_commas()} was {verdict}"
+  var paragraphs: List<Text> = ["{subject} on {local.format(time_format, attempt.decided_at)}."]
+  for reason in attempt.reasons { paragraphs.push(reason.advice()) }
+
+  paragraphs.push(
+    if attempt.is_accepted() {
+      "It's queued for posting, and counts toward the business day {attempt.business_day}."
+    } else if notice.is_correction {
+      "It can't be corrected again. Please contact us about this check."
+    } else {
+      "You can correct it once, in the app, before {local.format(time_format, item.window_ends())}."
+    }
+  )
+
+  paragraphs.push("Reference: {notice.item_id}")
+  Letter { subject, text: paragraphs.join("\n\n") }
+}
+
+const time_format: Str = "%a %b %-d, %Y at %H:%M %Z"

@@ -1,0 +1,96 @@
+import server/scenarios {
+  Checkpoint, Reply, becomes_true, checkpoint, last_as_reply, power_loss, set_peer, start, wait,
+}
+import ./helpers { Check, good, new_member, unendorsed, with_key, with_server, with_settings }
+
+with scenarios
+
+// Expects that one mail is sent, and to Ann.
+fn only_mail(since: Checkpoint) -> Reply {
+  wait(30s)
+  expect since.outgoing_calls("MAIL").size == 1
+  last_as_reply(since.outgoing_calls("MAIL ann@example.com"))
+}
+
+test "an acceptance is mailed to its member, without the account line" {
+  with_server(() => {
+    (ann, _) = (new_member("ann", "5000"), new_member("bo"))
+    since = checkpoint()
+    id = good("1250.4").deposit(ann).text_at("id")
+    letter = only_mail(since)
+    expect letter.header("subject") == "Your deposit of $1,250.40 was accepted"
+    expect letter.contains("business day 2027-03-01") and letter.contains(id)
+    expect since.places_reached(id).has(:mail("ann@example.com"))
+    expect since.places_reached("4455667").is_empty()
+  })
+}
+
+test "a rejection's mail has each reason and the local deadline, and a correction has its own" {
+  with_settings(["TIME_ZONE=America/Chicago"], () => {
+    ann = new_member("ann")
+    var since = checkpoint()
+    id = Check { keyed: "12", read: "21", is_endorsed: false }.deposit(ann).text_at("id")
+    first = only_mail(since)
+    expect first.header("subject") == "Your deposit of $12.00 was rejected"
+    expect first.contains("Sign the back") and first.contains("isn't the amount we read")
+    expect first.contains("correct it once, in the app, before Thu Mar 4, 2027 at 03:00 CST")
+
+    since = checkpoint()
+    _ = unendorsed("21").correct(ann, id)
+    second = only_mail(since)
+    expect second.header("subject") == "Your corrected deposit of $21.00 was rejected"
+    expect second.contains("Sign the back") and not second.contains("isn't the amount we read")
+    expect second.contains("can't be corrected again")
+  })
+}
+
+test "a resend or a refusal isn't a decision, so it isn't mailed" {
+  with_server(() => {
+    ann = new_member("ann")
+    since = checkpoint()
+    id = good("10").deposit(with_key(ann, "k")).text_at("id")
+    expect good("10").deposit(with_key(ann, "k")).status() == 201
+    expect good("10").correct(ann, id).status() == 409
+    expect good("0").deposit(ann).status() == 400
+    _ = only_mail(since)
+  })
+}
+
+fn was_mailed(since: Checkpoint, subject: Str) -> Bool {
+  since.outgoing_calls("MAIL ann@example.com").any(call => call.header("subject") == subject)
+}
+
+test "both decisions are mailed after an outage of the relay and a power loss" {
+  with_server(() => {
+    ann = new_member("ann")
+    set_peer("smtp", :down)
+    _ = good("10").correct(ann, unendorsed("10").deposit(ann).text_at("id"))
+    wait(3h)
+    power_loss()
+    start([])
+
+    since = checkpoint()
+    set_peer("smtp", :ok)
+    expect becomes_true(15m, () => since.outgoing_calls("MAIL").size == 2)
+    expect was_mailed(since, "Your deposit of $10.00 was rejected")
+    expect was_mailed(since, "Your corrected deposit of $10.00 was accepted")
+  })
+}
+
+test "whatever fails, a decision is mailed, and any second copy has the same id" {
+  set_time_limit(5m)
+  with_server(() => {
+    ann = with_key(new_member("ann"), "k")
+    since = checkpoint()
+    simulate(() => {
+      _ = good("10").deposit(ann)
+      wait(1s)
+    })
+
+    expect good("10").deposit(ann).status() == 201
+    expect becomes_true(30m, () => was_mailed(since, "Your deposit of $10.00 was accepted"))
+    wait(1m)
+    ids = since.outgoing_calls("MAIL").map(call => call.header("message-id"))
+    expect ids.all(id => id == ids[0])
+  })
+}
