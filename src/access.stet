@@ -1,7 +1,26 @@
-// Who may see what. Members see their own account and items, and staff see every item.
+// Who may see what. Members see their own account and items, and staff see everyone's.
 part of state
 
-pub fn State.own_account(self, caller: SignedIn<Text>) -> Account? { @accounts.get(caller.id) }
+// How much of their daily limit a member has used on one business day.
+pub data Usage { daily_limit: Amount, business_day: Date, accepted: Amount }
+
+pub fn State.own_usage(self, caller: SignedIn<Text>, business_day: Date) -> Usage? {
+  @usage(caller.id, business_day)
+}
+
+pub fn State.usage_for_staff(
+  self,
+  _staff: Staff<Text>,
+  member_id: Str,
+  business_day: Date,
+) -> Usage? {
+  @usage(member_id, business_day)
+}
+
+fn State.usage(self, member_id: Str, business_day: Date) -> Usage? {
+  Account { daily_limit } = try @accounts.get(member_id)
+  Usage { daily_limit, business_day, accepted: @accepted_on(member_id, business_day) }
+}
 
 // Another member's item gets 404, as if it didn't exist.
 pub fn State.visible_item(self, viewer: MaybeStaff<Text>, id: Str) -> Item {

@@ -3,16 +3,20 @@
 import error
 import json { Json }
 import smtp
+import time { Date }
 import server/account
 import server/http { Anyone, Created, NoLimit, Reply, Request, Response, SignedIn, Staff }
-import server/members
+import server/members { Member }
 import server/password_reset
 import server/verbs { Verbs }
 import ./money { Amount }
-import ./state { Account, database }
+import ./policy
+import ./state { State, Usage, database }
 
 pub fn add_routes(edit router: http.Router<Text>) {
   router.write("POST /staff/members", enroll)
+  router.read("GET /staff/members", find_member)
+  router.write("PUT /staff/members/:id/limit", change_limit)
   router.read("GET /me", show_me)
   router.write("POST /forgot", request_code)
   router.write("POST /logout", log_out)
@@ -36,22 +40,63 @@ pub fn send_codes(sender: smtp.Address) {
 
 type Email = Text where smtp.Address.parse_international(it) is not none, "must be an email address"
 
+data MemberView {
+  id: Text,
+  email: Text,
+  daily_limit: Amount,
+  business_day: Date,
+  accepted_today: Amount,
+}
+
+MemberView is Json
+
+fn MemberView.new(member: Member, usage: Usage) -> MemberView {
+  Usage { daily_limit, business_day, accepted } = usage
+  MemberView {
+    id: member.id,
+    email: member.name,
+    daily_limit,
+    business_day,
+    accepted_today: accepted,
+  }
+}
+
+// Staff aren't enrolled, so they get 404.
+fn show_me(caller: SignedIn<Text>) -> MemberView {
+  usage = error.found(database.state().own_usage(caller, policy.business_day(Clock.now())))
+  MemberView(error.found(database.members().get(caller.id)), usage)
+}
+
+data Wanted is http.Query { email: Text }
+
+fn find_member(staff: Staff<Text>, wanted: Wanted) -> MemberView {
+  member = error.found(database.members().by_name(wanted.email))
+  view_for_staff(database.state(), staff, member, Clock.now())
+}
+
 data Enrollment is Json { email: Email, daily_limit: Amount }
-data MemberView is Json { id: Text, email: Text, daily_limit: Amount }
 
 fn enroll(staff: Staff<Text>, request: Request, enrollment: Enrollment) -> Response {
-  Enrollment { email, daily_limit } = enrollment
   database.write(request, staff, (state, tx) => {
-    member = password_reset.invite(edit tx, email, members.as_staff(staff), database)
-    state.set_daily_limit(member.id, daily_limit)
-    Created(MemberView { id: member.id, email: member.name, daily_limit }).respond()
+    member = password_reset.invite(edit tx, enrollment.email, members.as_staff(staff), database)
+    state.set_daily_limit(member.id, enrollment.daily_limit)
+    Created(view_for_staff(state, staff, member, tx.now)).respond()
   })
 }
 
-fn show_me(caller: SignedIn<Text>) -> MemberView {
-  Account { daily_limit } = error.found(database.state().own_account(caller))
-  member = error.found(database.members().get(caller.id))
-  MemberView { id: member.id, email: member.name, daily_limit }
+data NewLimit is Json { daily_limit: Amount }
+
+fn change_limit(staff: Staff<Text>, request: Request, id: Str, new: NewLimit) -> Response {
+  database.write(request, staff, (state, tx) => {
+    member = error.found(tx.members.get(id))
+    if not state.is_enrolled(id) { fail error.not_found() }
+    state.set_daily_limit(id, new.daily_limit)
+    http.json_of(200, view_for_staff(state, staff, member, tx.now))
+  })
+}
+
+fn view_for_staff(state: State, staff: Staff<Text>, member: Member, now: Moment) -> MemberView {
+  MemberView(member, error.found(state.usage_for_staff(staff, member.id, policy.business_day(now))))
 }
 
 // The library limits the rate of these three public routes itself.

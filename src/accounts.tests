@@ -1,5 +1,6 @@
-import server/scenarios { anonymous, checkpoint, wait }
-import ./helpers { use_code, new_member, invite, mailed_code, teller, with_server }
+import tasks
+import server/scenarios { TestClient, anonymous, checkpoint, wait }
+import ./helpers { good, outcome, use_code, new_member, invite, mailed_code, teller, with_server }
 
 with scenarios
 
@@ -38,5 +39,50 @@ test "a member who forgets their password chooses another with a mailed code" {
 
     login = `{"name":"ann@example.com","password":"another password"}`
     expect anonymous().post("/login", login).status() == 200
+  })
+}
+
+fn set_limit(client: TestClient, id: Str, daily_limit: Str) -> scenarios.Reply {
+  client.put("/staff/members/{id}/limit", "\{\"daily_limit\":{daily_limit}}")
+}
+
+test "staff find a member by their address, and see what the member sees of their limit" {
+  with_server(() => {
+    (ann, staff) = (new_member("ann", "100"), teller())
+    _ = good("30").deposit(ann)
+    _ = good("80").deposit(ann)
+    me = ann.get("/me")
+    expect me.json_at("accepted_today") == "30.00" and me.text_at("business_day") == "2027-03-01"
+    expect staff.get("/staff/members?email=Ann@example.com").body == me.body
+    expect staff.get("/staff/members?email={each("bo", "teller")}@example.com").status() == 404
+  })
+}
+
+test "a new limit applies at once, and takes nothing back" {
+  with_server(() => {
+    (ann, staff) = (new_member("ann", "100"), teller())
+    id = ann.get("/me").text_at("id")
+    item_id = good("150").deposit(ann).text_at("id")
+    expect set_limit(ann, id, "200").status() == 403
+    expect set_limit(staff, "nobody", "200").status() == 404
+    expect set_limit(staff, id, "200").json_at("daily_limit") == "200.00"
+    expect outcome(good("150").correct(ann, item_id)) == "accepted"
+
+    expect set_limit(staff, id, "50").json_at("accepted_today") == "150.00"
+    expect outcome(good("0.01").deposit(ann)) == "rejected over_daily_limit"
+    expect outcome(ann.get("/deposits/{item_id}")) == "accepted"
+  })
+}
+
+test "a deposit that races with a lower limit is judged by the one or the other" {
+  with_server(() => {
+    (ann, staff) = (new_member("ann", "100"), teller())
+    id = ann.get("/me").text_at("id")
+    (item, lowered) = simulate(only: [], () => {
+      tasks.all(() => good("60").deposit(ann), () => set_limit(staff, id, "0"))
+    })
+
+    expect (outcome(item), lowered.json_at("accepted_today")) is ("accepted", "60.00")
+      | ("rejected over_daily_limit", "0.00")
   })
 }

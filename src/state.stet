@@ -151,6 +151,8 @@ fn is_timely_correction(before: Item, after: Item, now: Moment) -> Bool {
     and after == Item { ..before, correction: after.correction }
 }
 
+pub fn State.is_enrolled(self, member_id: Str) -> Bool { @accounts.has(member_id) }
+
 pub fn State.set_daily_limit(edit self, member_id: Str, daily_limit: Amount) {
   @accounts.put(member_id, Account { daily_limit })
 }
