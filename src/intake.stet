@@ -20,6 +20,14 @@ pub fn State.deposit(
 
 // Uses up the one correction of the caller's item, whether or not the new upload is accepted.
 pub fn State.correct(edit self, edit tx: Tx, id: Str, upload: Upload, business_day: Date) -> Item {
+  claim succeeds
+    == (old @accounts.has(tx.user_id)
+      and (old @items).get(id) is some(was)
+      and was.member_id == tx.user_id
+      and was.correction_refusal(tx.now) is none)
+  claim if fails { identical(self, old self) }
+  claim if succeeds { (@items.get(id)?.correction)?.upload == upload }
+
   var item = error.found(@items.get(id))
   if item.member_id != tx.user_id { fail error.not_found() }
   if item.correction_refusal(tx.now) is some(refusal) { fail refused(refusal) }
@@ -58,6 +66,19 @@ fn refused(refusal: Refusal) -> error.Error {
 }
 
 fn State.decide(self, tx: Tx, upload: Upload, business_day: Date) -> Attempt {
+  // The rules would all hold if every upload were rejected, so this says exactly when one isn't.
+  claim succeeds == @accounts.has(tx.user_id)
+  claim if succeeds and @accounts.get(tx.user_id) is some(enrolled) {
+    result.reasons.is_empty()
+      == (is_good(upload)
+        and (@day_totals.get((tx.user_id, business_day)) else 0) + upload.keyed
+          <= enrolled.daily_limit)
+  }
+
+  claim if succeeds {
+    result.upload == upload and result.business_day == business_day
+  }
+
   account = @accounts.get(tx.user_id)
     else fail error.forbidden("Only an enrolled member can deposit.", code: "not_enrolled")
   left_today = account.daily_limit - @accepted_on(tx.user_id, business_day)

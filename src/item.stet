@@ -47,13 +47,23 @@ pub data Item {
 
 // The attempt whose decision stands.
 pub fn Item.latest(self) -> read Attempt {
+  // The code and the rules both call this and the next two, so only their own claims would notice a
+  // slip in one.
+  claim result == (@correction else @original)
+
   if @correction is some(correction) { correction } else { @original }
 }
 
-pub fn Item.is_accepted(self) -> Bool { @latest().is_accepted() }
+pub fn Item.is_accepted(self) -> Bool {
+  claim result == ((@correction else @original).reasons.size == 0)
+
+  @latest().is_accepted()
+}
 
 // What the item adds to its member's total for its business day.
 pub fn Item.accepted_amount(self) -> Amount {
+  claim if @is_accepted() { result == @latest().upload.keyed } else { result == 0 }
+
   if @is_accepted() { @latest().upload.keyed } else { 0 }
 }
 
@@ -67,7 +77,7 @@ pub fn Item.correction_refusal(self, now: Moment) -> Refusal? {
   claim (result is none)
     == (@original.reasons.size > 0
       and @correction is none
-      and now - @original.decided_at < @correction_window)
+      and now < @original.decided_at + @correction_window)
 
   if @original.is_accepted() { return :not_rejected }
   if @correction is not none { return :already_corrected }

@@ -79,20 +79,29 @@ pub State is saved_state.Stored {
 
     staff_set_limits =
       tx.role >= staff_role or accounts.all_changes(before.accounts, (_, was, now) => was == now)
-    tx.guard_rule("only staff set a daily limit", staff_set_limits)
+    kept_staff_set_limits = tx.keeps_rule("only staff set a daily limit", staff_set_limits)
+    proved require kept_staff_set_limits
 
     only_own_items = items.all_changes(before.items, (_, was, now) => {
       was == now or now?.member_id == tx.user_id
     })
 
-    tx.guard_rule("only its member saves an item, and nobody removes one", only_own_items)
+    kept_only_own_items =
+      tx.keeps_rule("only its member saves an item, and nobody removes one", only_own_items)
+    proved require kept_only_own_items
 
     only_good_items = items.all_changes(before.items, (_, was, now) => {
       was == now
         or (now is some(item) and (not item.is_accepted() or is_good(item.latest().upload)))
     })
 
-    tx.guard_rule("an accepted item is endorsed, and its amounts match", only_good_items)
+    kept_only_good_items =
+      tx.keeps_rule("an accepted item is endorsed, and its amounts match", only_good_items)
+    proved require kept_only_good_items
+
+    accepted_is_final = items.all_old_rows(before.items, item => not item.is_accepted())
+    kept_accepted_is_final = tx.keeps_rule("an accepted item never changes", accepted_is_final)
+    proved require kept_accepted_is_final
 
     corrected_once = items.all_changes(before.items, (_, was, now) => match (was, now) {
       (none, some(item)) => item.correction is none and item.original.decided_at == tx.now
@@ -101,7 +110,9 @@ pub State is saved_state.Stored {
       else => true
     })
 
-    tx.guard_rule("an item changes only by one correction, within its window", corrected_once)
+    kept_corrected_once =
+      tx.keeps_rule("an item changes only by one correction, within its window", corrected_once)
+    proved require kept_corrected_once
 
     // The daily limit takes two rules. The first keeps each total right, and the second limits it.
     totals_add_up = items.totals_match(
@@ -112,20 +123,25 @@ pub State is saved_state.Stored {
       totals_before: before.day_totals,
       total: total => total.units,
     )
-    tx.guard_rule("a day's total is the sum of its accepted items", totals_add_up)
+    kept_totals_add_up =
+      tx.keeps_rule("a day's total is the sum of its accepted items", totals_add_up)
+    proved require kept_totals_add_up
 
     within_limit = day_totals.all_changes(before.day_totals, ((member_id, _), was, now) => {
       was == now
         or (accounts.get(member_id) is some(account) and (now else 0) <= account.daily_limit)
     })
 
-    tx.guard_rule("nothing is accepted past the daily limit", within_limit)
+    kept_within_limit = tx.keeps_rule("nothing is accepted past the daily limit", within_limit)
+    proved require kept_within_limit
 
     accepted_are_queued = items.all_changes(before.items, (id, was, now) => {
       is_accepted(was) or not is_accepted(now) or queue.has(id)
     })
 
-    tx.guard_rule("an item is queued when it's accepted", accepted_are_queued)
+    kept_accepted_are_queued =
+      tx.keeps_rule("an item is queued when it's accepted", accepted_are_queued)
+    proved require kept_accepted_are_queued
 
     queued_once = queue.all_changes(before.queue, (id, was, now) => match (was, now) {
       (none, some(_)) => is_accepted(items.get(id)) and not is_accepted(before.items.get(id))
@@ -133,7 +149,9 @@ pub State is saved_state.Stored {
       else => true
     })
 
-    tx.guard_rule("an item is queued at no other time, and only staff take it off", queued_once)
+    kept_queued_once =
+      tx.keeps_rule("an item is queued at no other time, and only staff take it off", queued_once)
+    proved require kept_queued_once
   }
 }
 

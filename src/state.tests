@@ -91,13 +91,16 @@ fn State.force_correct(edit self, id: Str, keyed: KeyedAmount = 5) {
   expect @items.update(id, item => { item.correction = attempt })
 }
 
+test "an accepted item never changes" {
+  expect broken_by_ann(it => it.force_correct("good")) == "an accepted item never changes"
+}
+
 test "an item changes only by one correction, within its window" {
   rule = "an item changes only by one correction, within its window"
   var state = ann_at_noon()
   expect broken_rule(state, as_member("ann", noon + 1h - 1ms), it => it.force_correct("bad"))
     is none
   expect broken_rule(state, as_member("ann", noon + 1h), it => it.force_correct("bad")) == rule
-  expect broken_by_ann(it => it.force_correct("good")) == rule
   expect broken_by_ann(it => {
     _ = it.items.update("bad", item => { item.correction_window = 2h })
   }) == rule
