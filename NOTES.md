@@ -25,3 +25,23 @@
    whose reply was lost doesn't deposit it twice.
 5. I'm mailed at each decision.
 6. No other member can see or change my items or their images, and only staff can change my limit.
+
+## Other rules that a user would notice
+
+- A check that would go over the daily limit is rejected whole, by its keyed amount. It can be
+  corrected like any other rejected item.
+- A deposit after the cutoff, or on a weekend or a holiday, counts toward the next business day. A
+  correction counts toward the business day on which it arrives.
+- A correction at the very moment that the window ends is late. It's timed when the whole upload has
+  arrived. The window is in clock time, and an item keeps the one that it was rejected with.
+- A correction that's rejected is final for that item, though the check can be sent as a new one.
+- A form that can't be read gets a 4xx. It makes no item, sends no mail, and doesn't use up a
+  correction. A refused correction isn't mailed either.
+- An upload that's resent under its key gets the item as it is now, however much later. A different
+  upload under that key gets 409 `key_reused`. Without a key, each upload is a new one.
+- A mail is retried for three days, unless the relay rejects the address. Mails may arrive twice or
+  out of order, and never have the account line.
+- Only an image's first bytes are checked. No amount or limit is over $99,999,999.99, and an account
+  line has at most 200 bytes.
+- Items and images are kept for good. A member may store 50 GiB, in at most 100,000 images.
+- Staff can't deposit. Accounts can't be closed, but a limit of 0 stops a member's deposits.

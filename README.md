@@ -1,3 +1,81 @@
 # Remote deposit intake
 
-An HTTP service to which a credit union's members upload photographs of checks. SPEC.md describes it.
+An HTTP service to which a credit union's members upload photographs of checks. It queues good items
+for posting, rejects the others with every reason, allows a rejected item one correction, and mails
+the member at each decision. It keeps its data and the images in one folder.
+
+## Running it
+
+    stet build
+    SMTP=log MAIL_FROM=deposits@example.com \
+      STAFF_EMAIL=teller@example.com STAFF_PASSWORD='a long password' tmp/main
+
+| Setting | Meaning | Default |
+|-|-|-|
+| `SMTP` | The mail relay's HOST:PORT, or `log` to print mail while you try it | needed |
+| `SMTP_LOGIN` | user:password@HOST, if the relay needs a login | none |
+| `MAIL_FROM` | The address that mail comes from | needed |
+| `STAFF_EMAIL`, `STAFF_PASSWORD` | Adds a staff account at startup, once for each address | none |
+| `CORRECTION_WINDOW` | How long after its rejection an item may be corrected, from `1s` to `365d` | `72h` |
+| `TIME_ZONE` | The zone of business days, such as `America/Chicago` | UTC |
+| `CUTOFF` | The local time at which a business day ends, such as `17:00` | midnight |
+| `HOLIDAYS` | Dates that aren't business days, such as `2027-07-05,2027-09-06` | none |
+| `HOST`, `PORT`, `DATA` | Where it listens, and its folder | `127.0.0.1`, `8080`, `data` |
+
+Staff log in and enroll a member. Each login's reply has a `token`, which is `$STAFF` or `$ANN` here.
+
+    curl 127.0.0.1:8080/login --json '{"name": "teller@example.com", "password": "a long password"}'
+    curl 127.0.0.1:8080/staff/members -H "Authorization: Bearer $STAFF" \
+      --json '{"email": "ann@example.com", "daily_limit": 2500}'
+
+The member is mailed a `$CODE`, chooses a password with it, and deposits a check.
+
+    curl 127.0.0.1:8080/password -d "code=$CODE" -d 'password=her own password'
+    curl 127.0.0.1:8080/login --json '{"name": "ann@example.com", "password": "her own password"}'
+    curl 127.0.0.1:8080/deposits -H "Authorization: Bearer $ANN" -H 'Idempotency-Key: upload-1' \
+      -F front=@front.jpg -F back=@back.jpg -F amount=125.40 \
+      -F 'capture={"read_amount": 125.40, "account_line": "T123456780T 4455667U 1001", "endorsement_found": true}'
+
+The reply is the item. Its `status` is `accepted` or `rejected`, and `correctable_until` is a time
+while it may be corrected. `original` and `correction` each have an upload's amounts and its
+`reasons`, whose codes are `missing_endorsement`, `amount_mismatch` and `over_daily_limit`.
+
+## Routes
+
+| Route | Who | What it does |
+|-|-|-|
+| `POST /deposits` | member | Makes an item, and answers 201 whether it's accepted or rejected |
+| `POST /deposits/:id/correction` | its member | Takes the same form. It's refused with 409 `already_corrected`, `window_closed` or `not_rejected` |
+| `GET /deposits` | member | Lists their items, newest first |
+| `GET /deposits/:id` | its member, staff | Shows an item |
+| `GET /deposits/:id/images/:name` | its member, staff | Sends `front`, `back`, `corrected_front` or `corrected_back` |
+| `GET /me` | member | Shows their limit, and how much of it is used |
+| `POST /staff/members` | staff | Enrolls a member |
+| `GET /staff/members?email=` | staff | Finds a member |
+| `PUT /staff/members/:id/limit` | staff | Sets their `daily_limit` |
+| `GET /staff/queue` | staff | Lists the items to post, oldest first, each with any `possible_duplicate_of` |
+| `DELETE /staff/queue/:id` | staff | Takes an item off the queue once it's dealt with |
+| `POST /login`, `/logout`, `/forgot`, `/password` | anyone | Sessions and passwords. `/forgot` mails a new code to `name` |
+| `GET /healthz` | anyone | Answers 200 while the server is up |
+
+Amounts are dollars, in whole cents. An image is a JPEG or a PNG of up to 10 MiB. A list takes `limit`,
+and `from`, which is the `next` of the page before. Give each upload its own `Idempotency-Key`, so
+that it can be resent safely.
+
+## What's proved, and what's tested
+
+These are proved for every route, and checked again at each change to the data:
+- An accepted item's keyed amount equals its read amount, and its record says that it's endorsed.
+- An item changes only by one correction, which its own member makes after a rejection and before
+  its window ends. An accepted item never changes, and no item is removed.
+- Each member's total for a business day is the sum of the items accepted for that day, and nothing
+  is accepted that would take it past their limit at that time. Only staff set a limit.
+- An item is queued when it's accepted and at no other time, and only staff take it off.
+
+These are proved of the functions that decide: an enrolled member's upload is accepted whenever it's
+good and fits their limit, a rejection has just the reasons that apply, a member's first correction
+of a rejected item is taken whenever it's in time, and a refused one changes nothing.
+
+The rest is only tested, including with crashes, power losses and requests that race: reading the
+form, working out the business day, applying the window's setting, resends, keeping images, marking
+duplicates, mail, what replies say, and keeping members from seeing each other's items.
