@@ -11,6 +11,11 @@ pub fn State.deposit(
   business_day: Date,
   correction_window: Duration,
 ) -> Item {
+  claim succeeds == old @accounts.has(tx.user_id)
+  claim if succeeds {
+    @items.get(id)?.original == (old self).decide(old tx, upload, business_day)
+  }
+
   original = @decide(tx, upload, business_day)
   item = Item { member_id: tx.user_id, original, correction_window }
   @items.insert(id, item)
@@ -26,7 +31,10 @@ pub fn State.correct(edit self, edit tx: Tx, id: Str, upload: Upload, business_d
       and was.member_id == tx.user_id
       and was.correction_refusal(tx.now) is none)
   claim if fails { identical(self, old self) }
-  claim if succeeds { (@items.get(id)?.correction)?.upload == upload }
+  claim if succeeds {
+    @items.get(id) is some(saved)
+      and saved.correction == (old self).decide(old tx, upload, business_day)
+  }
 
   var item = error.found(@items.get(id))
   if item.member_id != tx.user_id { fail error.not_found() }
@@ -68,11 +76,14 @@ fn refused(refusal: Refusal) -> error.Error {
 fn State.decide(self, tx: Tx, upload: Upload, business_day: Date) -> Attempt {
   // The rules would all hold if every upload were rejected, so this says exactly when one isn't.
   claim succeeds == @accounts.has(tx.user_id)
-  claim if succeeds and @accounts.get(tx.user_id) is some(enrolled) {
-    result.reasons.is_empty()
-      == (is_good(upload)
-        and (@day_totals.get((tx.user_id, business_day)) else 0) + upload.keyed
-          <= enrolled.daily_limit)
+  claim if succeeds {
+    result.reasons.is_empty() == (is_good(upload) and @has_room(tx.user_id, upload, business_day))
+  }
+
+  claim if succeeds {
+    result.reasons.has(:missing_endorsement) == not upload.capture.endorsement_found
+      and result.reasons.has(:amount_mismatch) == (upload.keyed != upload.capture.read_amount)
+      and result.reasons.has(:over_daily_limit) == not @has_room(tx.user_id, upload, business_day)
   }
 
   claim if succeeds {
@@ -84,6 +95,12 @@ fn State.decide(self, tx: Tx, upload: Upload, business_day: Date) -> Attempt {
   left_today = account.daily_limit - @accepted_on(tx.user_id, business_day)
   reasons = decision.reasons_to_reject(upload.keyed, upload.capture, left_today)
   Attempt { upload, decided_at: tx.now, business_day, reasons }
+}
+
+spec fn State.has_room(self, member_id: Str, upload: Upload, business_day: Date) -> Bool {
+  used = @day_totals.row((member_id, business_day)) else 0
+  @accounts.row(member_id) is some(account)
+    and used.units + upload.keyed.units <= account.daily_limit.units
 }
 
 fn State.follow_decision(edit self, edit tx: Tx, id: Str, item: Item) {
