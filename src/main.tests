@@ -31,12 +31,14 @@ test "each route keeps members apart" {
 }
 
 test "no sequence of requests breaks a rule" (seed: request_search.Seed) {
+  set_time_limit(5m)
   request_search.run(with_server, seed, set_up_customer)
 }
 
 // This runs in two worlds, and Ann deposits in only one. Then Bo and a guest try every route, and
 // the test fails if they're sent anything different.
 test "no other member can tell that Ann made a deposit" {
+  set_time_limit(5m)
   two_worlds.run(with_server, worlds => {
     (ann, bo) = (new_member("ann"), new_member("bo"))
 
