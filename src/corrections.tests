@@ -107,8 +107,8 @@ test "of two corrections that arrive together, one is taken" {
 test "a refused correction's images aren't kept" {
   with_server(() => {
     ann = new_member("ann")
-    id = Check { ..good("10"), photo: "first-photo" }.deposit(ann).text_at("id")
-    expect Check { ..good("10"), photo: "second-photo" }.correct(ann, id).status() == 409
+    id = good("10").with_photos("first-photo").deposit(ann).text_at("id")
+    expect good("10").with_photos("second-photo").correct(ann, id).status() == 409
     wait(1m)
     expect count_files_containing("first-photo") == 2
     expect count_files_containing("second-photo") == 0

@@ -112,7 +112,7 @@ test "a member lists their own items, newest first, a page at a time" {
 test "the images of both uploads are kept with the item, for its member and for staff" {
   with_server(() => {
     (ann, bo) = (new_member("ann"), new_member("bo"))
-    (first, second) = (unendorsed("10"), Check { ..good("10"), photo: "retaken" })
+    (first, second) = (unendorsed("10"), good("10").with_photos("retaken"))
     id = first.deposit(ann).text_at("id")
     expect ann.get("/deposits/{id}/images/corrected_front").status() == 404
     _ = second.correct(ann, id)

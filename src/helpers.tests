@@ -53,21 +53,26 @@ pub fn new_member(name: Str, daily_limit: Str = "1000") -> TestClient {
   log_in(name)
 }
 
-// What the capture app would upload for one check. Each image is a header and then `photo`.
+// What the capture app would upload for one check. Each image is a header and then its photo.
 pub data Check {
   keyed: Text,
   read: Text,
   is_endorsed: Bool = true,
   account_line: Text = "T123456780T 4455667U 1001",
-  photo: Text = "pixels",
+  front_photo: Text = "pixels",
+  back_photo: Text = "pixels",
 }
 
 pub fn good(amount: Str) -> Check { Check { keyed: amount, read: amount } }
 
 pub fn unendorsed(amount: Str) -> Check { Check { ..good(amount), is_endorsed: false } }
 
-pub fn Check.front(self) -> List<u8> { concat([[0xff, 0xd8, 0xff], "front {@photo}"]) }
-pub fn Check.back(self) -> List<u8> { concat([[0x89], "PNG\r\n", [0x1a], "\nback {@photo}"]) }
+pub fn Check.with_photos(self, photo: Str) -> Check {
+  Check { ..self, front_photo: photo, back_photo: photo }
+}
+
+pub fn Check.front(self) -> List<u8> { concat([[0xff, 0xd8, 0xff], "front {@front_photo}"]) }
+pub fn Check.back(self) -> List<u8> { concat([[0x89], "PNG\r\n", [0x1a], "\nback {@back_photo}"]) }
 
 pub fn Check.send(self, client: TestClient, path: Str) -> Reply {
   line = json.quote(@account_line)

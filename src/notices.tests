@@ -44,6 +44,22 @@ test "a rejection's mail has each reason and the local deadline, and a correctio
   })
 }
 
+test "an accepted correction's mail has its own amount, time and business day" {
+  with_settings(["TIME_ZONE=America/Chicago"], () => {
+    ann = new_member("ann")
+    id = Check { keyed: "12", read: "21" }.deposit(ann).text_at("id")
+    wait(26h)
+
+    since = checkpoint()
+    _ = good("21").correct(ann, id)
+    letter = only_mail(since)
+    expect letter.contains(
+      "corrected deposit of $21.00 was accepted on Tue Mar 2, 2027 at 05:00 CST"
+    )
+    expect letter.contains("business day 2027-03-02") and letter.contains(id)
+  })
+}
+
 test "a resend or a refusal isn't a decision, so it isn't mailed" {
   with_server(() => {
     ann = new_member("ann")

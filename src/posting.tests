@@ -20,7 +20,7 @@ test "accepted items are queued in the order of their acceptance, and rejected o
     expect queued_ids(staff) == [direct]
 
     move_clock(24h)
-    _ = Check { ..good("10"), account_line: "T9T 8U 7" }.correct(ann, mended)
+    corrected = Check { ..good("10"), account_line: "T9T 8U 7" }.correct(ann, mended)
     expect queued_ids(staff) == [direct, mended]
 
     cursor = staff.get("/staff/queue?limit=1").text_at("next")
@@ -29,6 +29,7 @@ test "accepted items are queued in the order of their acceptance, and rejected o
     expect page.json_at("items.0.amount") == "10.00"
     expect page.text_at("items.0.account_line") == "T9T 8U 7"
     expect page.text_at("items.0.business_day") == "2027-03-02"
+    expect page.text_at("items.0.accepted_at") == corrected.text_at("correction.decided_at")
   })
 }
 
@@ -69,5 +70,21 @@ test "a check that was accepted before is marked, whoever sent it and however it
 
     _ = staff.delete("/staff/queue/{first}")
     expect staff.get("/staff/queue").text_at("items.2.possible_duplicate_of") == first
+  })
+}
+
+test "of two items for one check, the one that was accepted later is marked, though it's older" {
+  with_server(() => {
+    (ann, staff) = (new_member("ann"), teller())
+    mended = Check { ..unendorsed("10"), account_line: "misread 9" }.deposit(ann).text_at("id")
+    move_clock(1m)
+    direct = good("10").deposit(ann).text_at("id")
+    move_clock(1m)
+    _ = good("10").correct(ann, mended)
+
+    queue = staff.get("/staff/queue")
+    expect queued_ids(staff) == [direct, mended]
+    expect queue.json_at("items.0.possible_duplicate_of") == "null"
+    expect queue.text_at("items.1.possible_duplicate_of") == direct
   })
 }

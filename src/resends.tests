@@ -41,7 +41,7 @@ test "a key can't be used for another upload, though another member may choose t
     for reply in [
       good("10").deposit(first),
       Check { ..check, keyed: "11" }.deposit(first),
-      Check { ..check, photo: "retaken" }.deposit(first),
+      check.with_photos("retaken").deposit(first),
       check.correct(first, id),
       check.correct(second, other_id),
       check.deposit(second),
@@ -50,6 +50,30 @@ test "a key can't be used for another upload, though another member may choose t
     }
 
     expect check.deposit(with_key(new_member("bo"), "first")).text_at("id") != id
+  })
+}
+
+test "an upload that differs in any one part isn't a resend, and changes nothing" {
+  with_server(() => {
+    ann = new_member("ann")
+    (first, second, check) = (with_key(ann, "first"), with_key(ann, "second"), unendorsed("10"))
+    id = check.deposit(first).text_at("id")
+    _ = check.correct(second, id)
+    before = ann.get("/deposits").body
+
+    for other in [
+      Check { ..check, keyed: "10.01" },
+      Check { ..check, read: "10.01" },
+      Check { ..check, is_endorsed: true },
+      Check { ..check, account_line: check.account_line.replace(" ", "") },
+      Check { ..check, front_photo: "pixelz" },
+      Check { ..check, back_photo: "pixelz" },
+    ] {
+      expect other.deposit(first).text_at("error") == "key_reused"
+      expect other.correct(second, id).text_at("error") == "key_reused"
+    }
+
+    expect ann.get("/deposits").body == before
   })
 }
 
