@@ -13,6 +13,7 @@ import ./decision
 import ./item { Attempt, Item, Refusal, Upload }
 import ./money { Amount }
 import ./paging { WantedPage }
+import ./policy
 
 pub const staff_role = 1
 
@@ -114,6 +115,23 @@ pub State is saved_state.Stored {
       tx.keeps_rule("an item changes only by one correction, within its window", corrected_once)
     proved require kept_corrected_once
 
+    // By the rule above, each change to an item is a decision. A route that could choose its time
+    // or its day could spend another day's limit.
+    dated_now = items.all_changes(before.items, (_, was, now) => {
+      was == now or (now is some(item) and is_dated(item.latest(), tx.now))
+    })
+
+    kept_dated_now =
+      tx.keeps_rule("a decision has the time and the business day of its change", dated_now)
+    proved require kept_dated_now
+
+    window_as_set = items.all_changes(before.items, (_, was, now) => {
+      was is not none or now?.correction_window == policy.current().correction_window
+    })
+
+    kept_window_as_set = tx.keeps_rule("a new item gets the window that's set", window_as_set)
+    proved require kept_window_as_set
+
     // The daily limit takes two rules. The first keeps each total right, and the second limits it.
     totals_add_up = items.totals_match(
       before.items,
@@ -167,6 +185,10 @@ fn is_timely_correction(before: Item, after: Item, now: Moment) -> Bool {
     and before.correction is none
     and now < before.original.decided_at + before.correction_window
     and after == Item { ..before, correction: after.correction }
+}
+
+fn is_dated(attempt: Attempt, now: Moment) -> Bool {
+  attempt.decided_at == now and attempt.business_day == policy.current().calendar.business_day(now)
 }
 
 pub fn State.is_enrolled(self, member_id: Str) -> Bool { @accounts.has(member_id) }

@@ -1,8 +1,15 @@
 // These tests break each rule in `State.rules` on purpose. The routes never do, so nothing else
 // would notice if a rule were weakened or removed.
+import settings
+import zone { Zone }
 import server/attachments { fake_file }
+import ./calendar { Calendar }
 import ./decision { Capture, KeyedAmount }
 import ./item { Image }
+import ./policy { Policy }
+
+with settings.Given =
+  settings.give(Policy { calendar: Calendar { zone: Zone.new_utc() }, correction_window: 1h })
 
 // Returns the name of the rule that this edit breaks, if any.
 fn broken_rule(before: State, take tx: Tx, make_edit: fn(edit State)) -> Text? {
@@ -44,17 +51,19 @@ fn ann_at_noon() -> State {
   state
 }
 
-fn accepted(upload: Upload) -> Attempt {
-  Attempt { upload, decided_at: noon, business_day: time.date(noon), reasons: [] }
+fn accepted(upload: Upload, now: Moment = noon) -> Attempt {
+  Attempt { upload, decided_at: now, business_day: time.date(now), reasons: [] }
 }
 
-// Saves a new item of Ann's as accepted, without deciding on it.
-fn State.force_accept(edit self, upload: Upload) {
-  item = Item { member_id: "ann", original: accepted(upload), correction_window: 1h }
+// Saves a new item of Ann's, without deciding on it.
+fn State.force_deposit(edit self, original: Attempt, correction_window: Duration = 1h) {
+  item = Item { member_id: "ann", original, correction_window }
   @items.insert("new", item)
   var tx = as_member("ann")
   @follow_decision(edit tx, "new", item)
 }
+
+fn State.force_accept(edit self, upload: Upload) { @force_deposit(accepted(upload)) }
 
 fn broken_by_ann(make_edit: fn(edit State)) -> Text? {
   broken_rule(ann_at_noon(), as_member("ann"), make_edit)
@@ -86,8 +95,8 @@ test "nothing is accepted past the daily limit" {
 }
 
 // Saves a rejected correction, without asking whether the item may have one.
-fn State.force_correct(edit self, id: Str, keyed: KeyedAmount = 5) {
-  attempt = Attempt { ..accepted(upload_of(keyed)), reasons: [:over_daily_limit] }
+fn State.force_correct(edit self, id: Str, keyed: KeyedAmount = 500, now: Moment = noon) {
+  attempt = Attempt { ..accepted(upload_of(keyed), now), reasons: [:over_daily_limit] }
   expect @items.update(id, item => { item.correction = attempt })
 }
 
@@ -98,15 +107,50 @@ test "an accepted item never changes" {
 test "an item changes only by one correction, within its window" {
   rule = "an item changes only by one correction, within its window"
   var state = ann_at_noon()
-  expect broken_rule(state, as_member("ann", noon + 1h - 1ms), it => it.force_correct("bad"))
+  (in_time, late) = (noon + 1h - 1ms, noon + 1h)
+  expect broken_rule(state, as_member("ann", in_time), it => it.force_correct("bad", now: in_time))
     is none
-  expect broken_rule(state, as_member("ann", noon + 1h), it => it.force_correct("bad")) == rule
+  expect broken_rule(state, as_member("ann", late), it => it.force_correct("bad", now: late))
+    == rule
   expect broken_by_ann(it => {
     _ = it.items.update("bad", item => { item.correction_window = 2h })
   }) == rule
 
   state.force_correct("bad")
-  expect broken_rule(state, as_member("ann"), it => it.force_correct("bad", 6)) == rule
+  expect broken_rule(state, as_member("ann"), it => it.force_correct("bad", 600)) == rule
+}
+
+test "a decision has the time and the business day of its change" {
+  rule = "a decision has the time and the business day of its change"
+  off = each(0ms - 1ms, 1ms)
+  expect broken_by_ann(it => it.force_correct("bad", now: noon + off)) == rule
+
+  // On any other day, Ann would have room for this.
+  elsewhen = Attempt {
+    ..accepted(upload_of(100)),
+    business_day: time.date(noon + 24h * each(-3, 1)),
+  }
+
+  expect broken_by_ann(it => it.force_deposit(elsewhen)) == rule
+  expect broken_by_ann(it => {
+    expect it.items.update("bad", item => { item.correction = elsewhen })
+  }) == rule
+}
+
+test "a deposit on a weekend has to count toward Monday" {
+  saturday = noon + 24h * 5
+  by_date = accepted(upload_of(1), saturday)
+  expect broken_rule(ann_at_noon(), as_member("ann", saturday), it => it.force_deposit(by_date))
+    == "a decision has the time and the business day of its change"
+
+  by_calendar = Attempt { ..by_date, business_day: time.date(noon + 24h * 7) }
+  expect broken_rule(ann_at_noon(), as_member("ann", saturday), it => it.force_deposit(by_calendar))
+    is none
+}
+
+test "a new item gets the window that's set" {
+  expect broken_by_ann(it => it.force_deposit(accepted(upload_of(1)), each(59m, 61m)))
+    == "a new item gets the window that's set"
 }
 
 test "a correction is taken until the last millisecond of the window" {
