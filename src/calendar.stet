@@ -8,11 +8,27 @@ pub data Calendar { zone: Zone, cutoff: TimeOfDay? = none, holidays: List<Date> 
 
 // Returns the business day that's under way at this moment, or else the next one.
 pub fn Calendar.business_day(self, now: Moment) -> Date {
+  // It's the first open day that hasn't ended. The code and the rules both call this, so only these
+  // claims would notice a slip here.
+  claim @has_yet_to_end(result, now)
+  claim every day: Date {
+    if @has_yet_to_end(day, now) { result.day_number() <= day.day_number() }
+  }
+
   local = @zone.to_local(now)
   is_past_cutoff = @cutoff is some(cutoff) and local.time >= cutoff
   var date = if is_past_cutoff { day_after(local.date) } else { local.date }
   while @is_closed_on(date) { date = day_after(date) }
   date
+}
+
+// Whether this is a business day that hasn't ended by `now`.
+spec fn Calendar.has_yet_to_end(self, day: Date, now: Moment) -> Bool {
+  local = @zone.to_local(now)
+  is_before_cutoff = if @cutoff is some(cutoff) { local.time < cutoff } else { true }
+  day.weekday() is 1..=5
+    and not @holidays.has(day)
+    and (day.day_number() > local.date.day_number() or (day == local.date and is_before_cutoff))
 }
 
 const friday = 5
