@@ -77,7 +77,7 @@ fn deposit(
     if state.find_repeat(tx, upload, none) is some((id, item)) { return ItemView(id, item, tx.now) }
 
     (id, window) = (tx.new_id(), policy.current().correction_window)
-    item = state.deposit(edit tx, id, upload, policy.business_day(tx.now), window)
+    item = state.deposit(tx, id, upload, policy.business_day(tx.now), window)
     ItemView(id, item, tx.now)
   }))
 }
@@ -91,7 +91,7 @@ fn correct(
   receive(caller, headers, form, (state, tx, upload) => {
     if state.find_repeat(tx, upload, id) is some((_, item)) { return ItemView(id, item, tx.now) }
 
-    item = state.correct(edit tx, id, upload, policy.business_day(tx.now))
+    item = state.correct(tx, id, upload, policy.business_day(tx.now))
     ItemView(id, item, tx.now)
   })
 }

@@ -5,7 +5,7 @@ part of state
 // Makes a new item from the caller's upload.
 pub fn State.deposit(
   edit self,
-  edit tx: Tx,
+  tx: Tx,
   id: Str,
   upload: Upload,
   business_day: Date,
@@ -13,18 +13,18 @@ pub fn State.deposit(
 ) -> Item {
   claim succeeds == old @accounts.has(tx.user_id)
   claim if succeeds {
-    @items.get(id)?.original == (old self).decide(old tx, upload, business_day)
+    @items.get(id)?.original == (old self).decide(tx, upload, business_day)
   }
 
   original = @decide(tx, upload, business_day)
   item = Item { member_id: tx.user_id, original, correction_window }
   @items.insert(id, item)
-  @follow_decision(edit tx, id, item)
+  @follow_decision(id, item)
   item
 }
 
 // Uses up the one correction of the caller's item, whether or not the new upload is accepted.
-pub fn State.correct(edit self, edit tx: Tx, id: Str, upload: Upload, business_day: Date) -> Item {
+pub fn State.correct(edit self, tx: Tx, id: Str, upload: Upload, business_day: Date) -> Item {
   claim succeeds
     == (old @accounts.has(tx.user_id)
       and (old @items).get(id) is some(was)
@@ -33,7 +33,7 @@ pub fn State.correct(edit self, edit tx: Tx, id: Str, upload: Upload, business_d
   claim if fails { identical(self, old self) }
   claim if succeeds {
     @items.get(id) is some(saved)
-      and saved.correction == (old self).decide(old tx, upload, business_day)
+      and saved.correction == (old self).decide(tx, upload, business_day)
   }
 
   var item = error.found(@items.get(id))
@@ -42,7 +42,7 @@ pub fn State.correct(edit self, edit tx: Tx, id: Str, upload: Upload, business_d
 
   item.correction = @decide(tx, upload, business_day)
   @items.put(id, item)
-  @follow_decision(edit tx, id, item)
+  @follow_decision(id, item)
   item
 }
 
@@ -103,10 +103,7 @@ spec fn State.has_room(self, member_id: Str, upload: Upload, business_day: Date)
     and used.units + upload.keyed.units <= account.daily_limit.units
 }
 
-fn State.follow_decision(edit self, edit tx: Tx, id: Str, item: Item) {
-  notice = Notice { item_id: id, is_correction: item.correction is not none }
-  Notices {}.add(edit tx, item.member_id, notice)
-
+fn State.follow_decision(edit self, id: Str, item: Item) {
   attempt = item.latest()
   if attempt.is_accepted() {
     total = @accepted_on(item.member_id, attempt.business_day) + attempt.upload.keyed

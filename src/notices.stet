@@ -1,16 +1,14 @@
-// Mails a member at each decision. intake.stet adds the job in the change that saves the decision.
+// Mails a member at each decision. state.stet adds the job to the change that saves the decision.
 import smtp
 import zone { Zone }
-import server/jobs { Queue }
+import server/jobs
 import server/mail
 import ./item { Item }
 import ./policy
-import ./state { Notice, Notices, database }
+import ./state { Notice, database }
 
 // Runs until the server stops.
-pub fn send_all(sender: smtp.Address) {
-  Notices {}.run_calls(database, :one_peer, job => send(sender, job))
-}
+pub fn send_all(sender: smtp.Address) { state.run_notices(job => send(sender, job)) }
 
 fn send(sender: smtp.Address, job: jobs.Job<Notice>) {
   item = database.state().item_for(job)

@@ -6,7 +6,7 @@ import error
 import json { Json }
 import time { Date }
 import server/http { MaybeStaff, SignedIn, Staff }
-import server/jobs
+import server/jobs { Queue }
 import server/saved_state { Tx }
 import server/store
 import ./decision
@@ -56,15 +56,21 @@ pub type State {
 
 pub State is store.Tables
 
-// A decision that has yet to be mailed. notices.stet runs the queue.
+// A decision that has yet to be mailed.
 pub data Notice { item_id: Text, is_correction: Bool }
 pub Notice is Json { is_saved = true }
 
-pub data Notices {}
+// This is private, so that no route can add a notice or withdraw one.
+data Notices {}
 
-pub Notices is jobs.Queue {
+Notices is jobs.Queue {
   name = "notices"
   Value = Notice
+}
+
+// Has `send` mail each notice, until the server stops.
+pub fn run_notices(send: concurrent fn(jobs.Job<Notice>) fails error.Error) {
+  Notices {}.run_calls(database, :one_peer, send)
 }
 
 pub const database = saved_state.Database<State>.new()
@@ -73,6 +79,18 @@ pub State is saved_state.Stored {
   keeps_members = true
   keeps_jobs = true
   keeps_files = true
+
+  // Routes don't add mail themselves, so none can decide without it.
+  fn add_to_change(before: State, edit after: State, edit tx: Tx) {
+    _ = after.items.all_changes(before.items, (id, was, now) => {
+      if was != now and now is some(item) {
+        notice = Notice { item_id: id, is_correction: item.correction is not none }
+        Notices {}.add(edit tx, item.member_id, notice)
+      }
+
+      true
+    })
+  }
 
   fn rules(before: State, after: State, edit tx: Tx) {
     // A new table won't compile until it's listed here.
@@ -170,6 +188,13 @@ pub State is saved_state.Stored {
     kept_queued_once =
       tx.keeps_rule("an item is queued at no other time, and only staff take it off", queued_once)
     proved require kept_queued_once
+
+    // A proof can't see into the queue of jobs, so this one is only checked.
+    mail_is_waiting = items.all_changes(before.items, (_, was, now) => {
+      was == now or (now is some(item) and Notices {}.count_for(tx, item.member_id) > 0)
+    })
+
+    tx.guard_rule("a decision is saved with its mail", mail_is_waiting)
   }
 }
 

@@ -44,10 +44,11 @@ fn upload_of(keyed: KeyedAmount, read_amount: Amount? = none, is_endorsed: Bool 
 // Ann has a limit of 100. Her item "good" for 60 was accepted at noon, and "bad" was rejected,
 // with an hour to correct it.
 fn ann_at_noon() -> State {
-  var state = State {}, tx = as_member("ann")
+  var state = State {}
+  tx = as_member("ann")
   state.set_daily_limit("ann", 100)
-  _ = state.deposit(edit tx, "good", upload_of(60), time.date(noon), 1h)
-  _ = state.deposit(edit tx, "bad", upload_of(10, is_endorsed: false), time.date(noon), 1h)
+  _ = state.deposit(tx, "good", upload_of(60), time.date(noon), 1h)
+  _ = state.deposit(tx, "bad", upload_of(10, is_endorsed: false), time.date(noon), 1h)
   state
 }
 
@@ -59,8 +60,7 @@ fn accepted(upload: Upload, now: Moment = noon) -> Attempt {
 fn State.force_deposit(edit self, original: Attempt, correction_window: Duration = 1h) {
   item = Item { member_id: "ann", original, correction_window }
   @items.insert("new", item)
-  var tx = as_member("ann")
-  @follow_decision(edit tx, "new", item)
+  @follow_decision("new", item)
 }
 
 fn State.force_accept(edit self, upload: Upload) { @force_deposit(accepted(upload)) }
@@ -154,14 +154,15 @@ test "a new item gets the window that's set" {
 }
 
 test "a correction is taken until the last millisecond of the window" {
-  var state = ann_at_noon(), late = as_member("ann", noon + 1h)
-  expect state.correct(edit late, "bad", upload_of(10), time.date(noon)) fails error.Error {
+  var state = ann_at_noon()
+  late = as_member("ann", noon + 1h)
+  expect state.correct(late, "bad", upload_of(10), time.date(noon)) fails error.Error {
     status: 409,
     ..,
   }
 
-  var in_time = as_member("ann", noon + 1h - 1ms)
-  expect state.correct(edit in_time, "bad", upload_of(10), time.date(noon)).is_accepted()
+  in_time = as_member("ann", noon + 1h - 1ms)
+  expect state.correct(in_time, "bad", upload_of(10), time.date(noon)).is_accepted()
 }
 
 test "an item is queued when it's accepted" {
@@ -182,4 +183,13 @@ test "an item is queued at no other time, and only staff take it off" {
   state.take_off_queue("good")
   id = each("good", "bad", "unknown")
   expect broken_rule(state, as_staff(), it => it.queue.put(id, noon)) == rule
+}
+
+test "a change gets one mail for each of its decisions, however it saved them" {
+  before = ann_at_noon()
+  var after = copy before, tx = as_member("ann")
+  after.force_accept(upload_of(1))
+  after.force_correct("bad")
+  saved_state.run_rules(before, after, edit tx)
+  expect tx.broken_rule is none and Notices {}.count_for(tx, "ann") == 2
 }
