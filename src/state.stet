@@ -171,6 +171,15 @@ pub State is saved_state.Stored {
     kept_within_limit = tx.keeps_rule("nothing is accepted past the daily limit", within_limit)
     proved require kept_within_limit
 
+    // The rules so far would let a route reject anything, for any reason.
+    fairly_rejected = items.all_changes(before.items, (_, was, now) => {
+      was == now or (now is some(item) and (item.is_accepted() or after.has_true_reasons(item)))
+    })
+
+    kept_fairly_rejected =
+      tx.keeps_rule("a rejection has every reason that applies, and no other", fairly_rejected)
+    proved require kept_fairly_rejected
+
     accepted_are_queued = items.all_changes(before.items, (id, was, now) => {
       is_accepted(was) or not is_accepted(now) or queue.has(id)
     })
@@ -189,6 +198,14 @@ pub State is saved_state.Stored {
       tx.keeps_rule("an item is queued at no other time, and only staff take it off", queued_once)
     proved require kept_queued_once
 
+    queued_in_order = queue.all_changes(before.queue, (id, was, now) => {
+      was == now or now is none or now == items.get(id)?.latest().decided_at
+    })
+
+    kept_queued_in_order =
+      tx.keeps_rule("an item's place in the queue is its time of acceptance", queued_in_order)
+    proved require kept_queued_in_order
+
     // A proof can't see into the queue of jobs, so this one is only checked.
     mail_is_waiting = items.all_changes(before.items, (_, was, now) => {
       was == now or (now is some(item) and Notices {}.count_for(tx, item.member_id) > 0)
@@ -200,7 +217,7 @@ pub State is saved_state.Stored {
 
 fn is_accepted(row: Item?) -> Bool { row is some(item) and item.is_accepted() }
 
-// These two are written apart from decision.stet and item.stet, so that a slip there breaks a rule.
+// These three are written apart from the code that decides, so that a slip there breaks a rule.
 fn is_good(upload: Upload) -> Bool {
   upload.capture.endorsement_found and upload.keyed.units == upload.capture.read_amount.units
 }
@@ -210,6 +227,16 @@ fn is_timely_correction(before: Item, after: Item, now: Moment) -> Bool {
     and before.correction is none
     and now < before.original.decided_at + before.correction_window
     and after == Item { ..before, correction: after.correction }
+}
+
+fn State.has_true_reasons(self, rejected: Item) -> Bool {
+  Attempt { upload, business_day, reasons, .. } = rejected.latest()
+  used = @day_totals.get((rejected.member_id, business_day)) else 0
+  @accounts.get(rejected.member_id) is some(account)
+    and reasons.has(:missing_endorsement) == not upload.capture.endorsement_found
+    and reasons.has(:amount_mismatch) == (upload.keyed.units != upload.capture.read_amount.units)
+    and reasons.has(:over_daily_limit)
+      == (used.units + upload.keyed.units > account.daily_limit.units)
 }
 
 fn is_dated(attempt: Attempt, now: Moment) -> Bool {

@@ -4,7 +4,7 @@ import settings
 import zone { Zone }
 import server/attachments { fake_file }
 import ./calendar { Calendar }
-import ./decision { Capture, KeyedAmount }
+import ./decision { Capture, KeyedAmount, Reason }
 import ./item { Image }
 import ./policy { Policy }
 
@@ -153,6 +153,20 @@ test "a new item gets the window that's set" {
     == "a new item gets the window that's set"
 }
 
+fn broken_by_rejecting(upload: Upload, reasons: [Reason]) -> Text? {
+  broken_by_ann(it => it.force_deposit(Attempt { ..accepted(upload), reasons: copy reasons }))
+}
+
+test "a rejection has every reason that applies, and no other" {
+  rule = "a rejection has every reason that applies, and no other"
+  reason = each(Reason.all)
+  expect broken_by_rejecting(upload_of(40), [reason]) == rule
+
+  worst = upload_of(40.01, 40, is_endorsed: false)
+  expect broken_by_rejecting(worst, Reason.all) is none
+  expect broken_by_rejecting(worst, Reason.all.filter(other => other != reason)) == rule
+}
+
 test "a correction is taken until the last millisecond of the window" {
   var state = ann_at_noon()
   late = as_member("ann", noon + 1h)
@@ -183,6 +197,11 @@ test "an item is queued at no other time, and only staff take it off" {
   state.take_off_queue("good")
   id = each("good", "bad", "unknown")
   expect broken_rule(state, as_staff(), it => it.queue.put(id, noon)) == rule
+}
+
+test "an item's place in the queue is its time of acceptance" {
+  expect broken_by_ann(it => it.queue.put("good", each(noon - 1ms, noon + 1ms)))
+    == "an item's place in the queue is its time of acceptance"
 }
 
 test "a change gets one mail for each of its decisions, however it saved them" {
