@@ -10,3 +10,5 @@ limits src/main.stet
 
   // No change is left out of the proofs of `State.rules`.
   nobody may use saved_state.Tx.skip_proof
+  // This gives any member's item, without asking who wants it.
+  only src/notices may use src/state.State.item_for

@@ -24,8 +24,11 @@ fn State.usage(self, member_id: Str, business_day: Date) -> Usage? {
 
 // Another member's item gets 404, as if it didn't exist.
 pub fn State.visible_item(self, viewer: MaybeStaff<Text>, id: Str) -> Item {
+  claim succeeds
+    == (@items.row(id) is some(row)
+      and (row.member_id == viewer.caller.id or viewer.staff is not none))
   claim if succeeds {
-    result.member_id == viewer.caller.id or viewer.staff is not none
+    (result.member_id == viewer.caller.id or viewer.staff is not none) and result == @items.row(id)
   }
 
   item = error.found(@items.get(id))
@@ -39,6 +42,10 @@ pub fn State.own_items(
   caller: SignedIn<Text>,
   wanted: WantedPage,
 ) -> store.Page<(Text, Item)> {
+  claim every listed in result.items {
+    listed.1.member_id == caller.id and @items.row(listed.0) == listed.1
+  }
+
   rows = @items.all_with_key(it => it.member, caller.id).reversed()
   rows.page<(Text, Item)>(wanted.from, wanted.limit, (id, item) => (id, item))
 }
@@ -57,7 +64,20 @@ pub fn State.queued_items(self, _staff: Staff<Text>, wanted: WantedPage) -> stor
   })
 }
 
-// Only the queue can make a job, so a handler can't use this to read an item.
+// Only the queue can make a job, and package.stet keeps this from every module but notices.stet.
 pub fn State.item_for(self, job: jobs.Job<Notice>) -> Item {
   @items.get(job.value.item_id) else panic("no item is ever removed")
+}
+
+// Whether this member has the same limit, totals and items in both. Any other rows may differ.
+pub spec fn State.agrees_on_rows_of(self, member_id: Str, other: State) -> Bool {
+  @accounts.row(member_id) == other.accounts.row(member_id)
+    and every day: Date {
+      @day_totals.row((member_id, day)) == other.day_totals.row((member_id, day))
+    }
+    and every id: Text {
+      if @items.row(id)?.member_id == member_id or other.items.row(id)?.member_id == member_id {
+        identical(@items.row(id), other.items.row(id))
+      }
+    }
 }

@@ -17,6 +17,7 @@ import ./deposits
 import ./notices
 import ./policy
 import ./posting
+import ./privacy
 import ./state { database, staff_role }
 
 const store_options: saved_state.Options = saved_state.Options {

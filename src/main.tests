@@ -1,8 +1,7 @@
 // These tests find each route by themselves, including any that's added later.
 import server/access_test { Customer }
 import server/request_search
-import server/scenarios { anonymous }
-import server/two_worlds
+import server/scenarios
 import ./helpers { good, new_member, log_in, teller, unendorsed, with_key, with_server }
 
 with scenarios
@@ -33,17 +32,4 @@ test "each route keeps members apart" {
 test "no sequence of requests breaks a rule" (seed: request_search.Seed) {
   set_time_limit(5m)
   request_search.run(with_server, seed, set_up_customer)
-}
-
-// This runs in two worlds, and Ann deposits in only one. Then Bo and a guest try every route, and
-// the test fails if they're sent anything different.
-test "no other member can tell that Ann made a deposit" {
-  set_time_limit(5m)
-  two_worlds.run(with_server, worlds => {
-    (ann, bo) = (new_member("ann"), new_member("bo"))
-
-    // This comes first, since an id has the time in it.
-    _ = good("10").correct(bo, unendorsed("10").deposit(bo).text_at("id"))
-    _ = worlds.secretly(owner: ann, outsiders: [bo, anonymous()], () => good("10").deposit(ann))
-  })
 }
