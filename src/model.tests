@@ -1,0 +1,274 @@
+// Runs generated actions on the server and on a plain list of items, and compares the replies, the
+// mail, the totals and the queue after each. The model is written from SPEC.md and NOTES.md, and
+// calls none of the server's code.
+import time
+import server/scenarios {
+  Checkpoint, Reply, TestClient, checkpoint, kill, last_as_reply, move_clock, start, wait,
+}
+import ./helpers { Check, new_member, outcome, teller, with_settings }
+
+with scenarios
+
+type Member = ann | bo
+
+// Amounts are whole dollars. There are few, so that checks recur and totals meet the limit exactly.
+table Form | keyed: Int | read: Int | is_endorsed: Bool {
+  small    | 40         | 40        | true
+  large    | 60         | 60        | true
+  miskeyed | 60         | 40        | true
+  unsigned | 40         | 40        | false
+}
+
+table Limit | dollars: Int {
+  low       | 40
+  high      | 160
+}
+
+// The scene begins at 09:00, so these reach midnight, the end of a window and the weekend.
+table Pause   | hours: Int {
+  short       | 1
+  to_midnight | 15
+  one_window  | 30
+  long        | 96
+}
+
+const first_limit = 100
+const window_hours = 30
+
+// A u8 picks an item, counting back from the newest.
+type Action =
+  | deposit(Member, Form)
+  | correct(u8, Form)
+  | correct_anothers(u8)
+  | set_limit(Member, Limit)
+  | post(u8)
+  | pause(Pause)
+  | crash
+
+type Actions = List<Action> where it.size <= 16
+
+data ModelItem {
+  id: Text,
+  member: Member,
+  made_at_hour: Int,
+  is_accepted: Bool,
+  is_corrected: Bool,
+}
+
+data Acceptance {
+  id: Text,
+  member: Member,
+  dollars: Int,
+  day: Int,
+  at: Text,
+  is_posted: Bool = false,
+}
+
+data Model {
+  staff: TestClient,
+  clients: List<TestClient>,
+  limits: List<Int> = [first_limit, first_limit],
+  hour: Int = 9,  // since the start of Monday
+  items: List<ModelItem> = [],
+  accepted: List<Acceptance> = [],
+}
+
+fn Model.client(self, member: Member) -> TestClient { @clients[Int(member)] }
+
+// Days are counted from that Monday.
+fn Model.business_day(self) -> Int {
+  day = @hour / 24
+  if day % 7 < 5 { day } else { day.round_up(7) }
+}
+
+fn date_of(day: Int) -> Text {
+  "{time.Date.of(2027, 3, 1)?.plus_days(day) else panic("that's a date")}"
+}
+
+fn Model.used_today(self, member: Member) -> Int {
+  @accepted.filter(it => it.member == member and it.day == @business_day()).sum(it => it.dollars)
+}
+
+fn Form.check(self) -> Check {
+  Check { keyed: "{@keyed}", read: "{@read}", is_endorsed: @is_endorsed }
+}
+
+// Expects the right decision in `reply` and in one mail, and returns whether it was an acceptance.
+fn Model.decide(
+  edit self,
+  member: Member,
+  form: Form,
+  attempt: Str,
+  reply: Reply,
+  since: Checkpoint,
+) -> Bool {
+  var reasons = ""
+  if not form.is_endorsed { reasons += " missing_endorsement" }
+  if form.keyed != form.read { reasons += " amount_mismatch" }
+  if @used_today(member) + form.keyed > @limits[Int(member)] { reasons += " over_daily_limit" }
+
+  (id, day) = (reply.text_at("id"), @business_day())
+  verdict = if reasons.is_empty() { "accepted" } else { "rejected" }
+  expect outcome(reply) == "{verdict}{reasons}"
+  expect reply.text_at("{attempt}.business_day") == date_of(day)
+
+  wait(2s)
+  letter = last_as_reply(since.outgoing_calls("MAIL {member}@example.com"))
+  expect letter.header("subject").ends_with("deposit of ${form.keyed}.00 was {verdict}")
+  expect letter.contains(id)
+    and letter.contains("business day {date_of(day)}") == reasons.is_empty()
+
+  if reasons.is_empty() {
+    at = reply.text_at("{attempt}.decided_at")
+    @accepted.push(Acceptance { id, member, dollars: form.keyed, day, at })
+  }
+
+  reasons.is_empty()
+}
+
+fn Model.pick(self, back: u8) -> Int? {
+  if @items.is_empty() { none } else { @items.size - 1 - back % @items.size }
+}
+
+fn Model.refusal(self, item: ModelItem) -> Text? {
+  if item.is_corrected { return "already_corrected" }
+  if item.is_accepted { return "not_rejected" }
+  if @hour >= item.made_at_hour + window_hours { return "window_closed" }
+  none
+}
+
+// Returns whether the action made a decision.
+fn Model.act(edit self, action: Action, since: Checkpoint) -> Bool {
+  match action {
+    :deposit(member, form) => {
+      reply = form.check().deposit(@client(member))
+      is_accepted = @decide(member, form, "original", reply, since)
+      @items.push(ModelItem {
+        id: reply.text_at("id"),
+        member,
+        made_at_hour: @hour,
+        is_accepted,
+        is_corrected: false,
+      })
+
+      return true
+    }
+    :correct(back, form) => if @pick(back) is some(at) {
+      item = @items[at]
+      reply = form.check().correct(@client(item.member), item.id)
+      if @refusal(item) is some(code) {
+        expect reply.text_at("error") == code
+        return false
+      }
+
+      is_accepted = @decide(item.member, form, "correction", reply, since)
+      @items[at] = ModelItem { ..item, is_accepted, is_corrected: true }
+      return true
+    }
+    :correct_anothers(back) => if @pick(back) is some(at) {
+      stranger = @clients[1 - Int(@items[at].member)]
+      expect Form.small.check().correct(stranger, @items[at].id).status() == 404
+    }
+    :set_limit(member, limit) => {
+      path = "/staff/members/{@client(member).get("/me").text_at("id")}/limit"
+      expect @staff.put(path, "\{\"daily_limit\":{limit.dollars}}").status() == 200
+      @limits[Int(member)] = limit.dollars
+    }
+    :post(back) => if @pick(back) is some(at) {
+      id = @items[at].id
+      waiting = @accepted.find_where(it => it.id == id and not it.is_posted)
+      expect @staff.delete("/staff/queue/{id}").status() == if waiting is none { 404 } else { 204 }
+      if waiting is some(i) { @accepted[i].is_posted = true }
+    }
+    :pause(pause) => {
+      move_clock(1h * pause.hours)
+      @hour += pause.hours
+    }
+    :crash => {
+      kill()
+      start([])
+    }
+  }
+
+  false
+}
+
+fn Model.compare_member(self, member: Member) {
+  me = @client(member).get("/me")
+  expect me.json_at("accepted_today") == "{@used_today(member)}.00"
+  expect me.json_at("daily_limit") == "{@limits[Int(member)]}.00"
+
+  (own, listed) = (@items.filter(it => it.member == member), @client(member).get("/deposits"))
+  expect listed.int_at("items.size") == own.size
+  for i, item in own.reversed() {
+    expect listed.text_at("items.{i}.id") == item.id
+    expect (listed.text_at("items.{i}.status") == "accepted") == item.is_accepted
+    expect (listed.json_at("items.{i}.correction") != "null") == item.is_corrected
+    expect (listed.json_at("items.{i}.correctable_until") != "null") == (@refusal(item) is none)
+  }
+}
+
+fn Model.compare_queue(self) {
+  (waiting, queue) = (@accepted.filter(it => not it.is_posted), @staff.get("/staff/queue"))
+  expect queue.int_at("items.size") == waiting.size
+  for i, entry in waiting {
+    expect queue.text_at("items.{i}.id") == entry.id
+    expect queue.json_at("items.{i}.amount") == "{entry.dollars}.00"
+    expect queue.text_at("items.{i}.business_day") == date_of(entry.day)
+    expect queue.text_at("items.{i}.accepted_at") == entry.at
+
+    // Every check here has the same account line.
+    first = @accepted.first_where(it => it.dollars == entry.dollars) else panic("this one is there")
+    mark = if first.id == entry.id { "null" } else { "\"{first.id}\"" }
+    expect queue.json_at("items.{i}.possible_duplicate_of") == mark
+  }
+}
+
+fn play(actions: [Action]) {
+  with_settings(["CORRECTION_WINDOW={window_hours}h"], () => {
+    clients = Member.all.map(member => new_member(member.name, "{first_limit}"))
+    var model = Model { staff: teller(), clients }
+    for action in actions {
+      since = checkpoint()
+      has_decided = model.act(action, since)
+      wait(2s)
+      expect since.outgoing_calls("MAIL").size == if has_decided { 1 } else { 0 }
+      for member in Member.all { model.compare_member(member) }
+      model.compare_queue()
+    }
+  })
+}
+
+test "the server agrees with a plain list of items" (actions: Actions) {
+  set_time_limit(5m)
+  play(actions)
+}
+
+// Generated actions are mostly few, so this makes sure of a long run that reaches each refusal.
+test "the server agrees with the list through a busy week" {
+  play([
+    :deposit(:ann, :miskeyed),
+    :deposit(:ann, :large),
+    :deposit(:bo, :small),
+    :deposit(:ann, :large),
+    :correct(2, :small),
+    :correct_anothers(0),
+    :pause(:to_midnight),
+    :correct(3, :small),
+    :correct(3, :small),
+    :post(2),
+    :post(2),
+    :crash,
+    :pause(:to_midnight),
+    :correct(0, :large),
+    :pause(:long),
+    :deposit(:bo, :large),
+    :deposit(:bo, :unsigned),
+    :set_limit(:bo, :low),
+    :correct(0, :small),
+    :pause(:one_window),
+    :deposit(:bo, :small),
+    :set_limit(:bo, :high),
+    :correct(0, :small),
+  ])
+}
