@@ -86,3 +86,13 @@ test "a deposit that races with a lower limit is judged by the one or the other"
       | ("rejected over_daily_limit", "0.00")
   })
 }
+
+test "staff can't give themselves a limit, and so can't deposit" {
+  with_server(() => {
+    login = anonymous().post("/login", `{"name":"teller@example.com","password":"teller password"}`)
+    staff = teller()
+    expect set_limit(staff, login.text_at("id"), "100").status() == 404
+    expect invite(staff, "teller", "100").status() == 409
+    expect good("10").deposit(staff).text_at("error") == "not_enrolled"
+  })
+}

@@ -67,6 +67,15 @@ test "each item's window starts at its own rejection, and outlasts a change of s
   })
 }
 
+test "a correction that begins in time is late if it ends after the window" {
+  with_settings(["CORRECTION_WINDOW=20s"], () => {
+    ann = new_member("ann")
+    expect outcome(good("10").correct(ann.with_slow_body(15s), rejected_item(ann))) == "accepted"
+    slow = ann.with_slow_body(25s).with_timeout(1m)
+    expect good("10").correct(slow, rejected_item(ann)).text_at("error") == "window_closed"
+  })
+}
+
 test "an unreadable form, or someone else's, doesn't use up the correction" {
   with_server(() => {
     ann = new_member("ann")
@@ -101,6 +110,19 @@ test "of two corrections that arrive together, one is taken" {
     replies = simulate(only: [], () => tasks.map_index(2, i => good("1{i}").correct(ann, id)))
     expect replies.map(reply => reply.status()).sorted() == [200, 409]
     expect replies.any(reply => reply.body == ann.get("/deposits/{id}").body)
+  })
+}
+
+test "a correction and a deposit that arrive together don't pass the limit between them" {
+  with_server(() => {
+    ann = new_member("ann", "100")
+    id = rejected_item(ann)
+    (corrected, deposited) = simulate(only: [], () => {
+      tasks.all(() => good("60").correct(ann, id), () => good("60").deposit(ann))
+    })
+
+    expect [corrected, deposited].map(outcome).sorted() == ["accepted", "rejected over_daily_limit"]
+    expect ann.get("/me").json_at("accepted_today") == "60.00"
   })
 }
 

@@ -125,6 +125,7 @@ test "the images of both uploads are kept with the item, for its member and for 
         expect front.bytes() == check.front() and front.header("content-type") == "image/jpeg"
         back = client.get("/deposits/{id}/images/{prefix}back")
         expect back.bytes() == check.back() and back.header("content-type") == "image/png"
+        expect back.header("cache-control").contains("no-store")
       }
     }
 

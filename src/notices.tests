@@ -93,6 +93,25 @@ test "both decisions are mailed after an outage of the relay and a power loss" {
   })
 }
 
+test "a mail that's held up for almost three days still tells of its own decision" {
+  set_time_limit(5m)
+  with_server(() => {
+    ann = new_member("ann")
+    set_peer("smtp", :down)
+    id = Check { keyed: "12", read: "21" }.deposit(ann).text_at("id")
+    wait(71h)
+    _ = good("21").correct(ann, id)
+
+    since = checkpoint()
+    set_peer("smtp", :ok)
+    expect becomes_true(15m, () => since.outgoing_calls("MAIL").size == 2)
+    expect since.outgoing_calls("MAIL").any(letter => {
+      letter.contains("deposit of $12.00 was rejected on Mon Mar 1, 2027 at 09:00 UTC")
+        and letter.contains("isn't the amount we read")
+    })
+  })
+}
+
 test "whatever fails, a decision is mailed, and any second copy has the same id" {
   set_time_limit(5m)
   with_server(() => {
