@@ -39,6 +39,8 @@
   correction. A refused correction isn't mailed either.
 - An upload that's resent under its key gets the item as it is now, however much later. A different
   upload under that key gets 409 `key_reused`. Without a key, each upload is a new one.
+- Of the items for one check, all but the first to be accepted are marked, even if the clock was set
+  back between them. Windows, business days and the order of the queue do follow the machine's clock.
 - A mail is retried for three days, unless the relay rejects the address. Mails may arrive twice or
   out of order, and never have the account line.
 - Only an image's first bytes are checked. No amount or limit is over $99,999,999.99, and an account

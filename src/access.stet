@@ -58,10 +58,18 @@ pub data QueuedItem { id: Text, item: Item, possible_duplicate_of: Text? }
 pub fn State.queued_items(self, _staff: Staff<Text>, wanted: WantedPage) -> store.Page<QueuedItem> {
   @queue.all_by(it => it.accepted_at).page(wanted.from, wanted.limit, (id, _) => {
     item = @items.get(id) else panic("no item is ever removed")
-    same_check = @items.all_by(it => it.accepted_check).under(item.latest().upload.check_identity())
-    [first_id] = same_check.limit(1).keys() else panic("a queued item is an accepted one")
+    first_id = @first_for_check(item.latest().upload)
     QueuedItem { id, item, possible_duplicate_of: if first_id == id { none } else { first_id } }
   })
+}
+
+// Items that are older than the table `duplicates` aren't in it, so among those this goes by time.
+fn State.first_for_check(self, accepted: Upload) -> Text {
+  for row in @items.all_by(it => it.accepted_check).under(accepted.check_identity()) {
+    if not @duplicates.has(row.key()) { return row.key() }
+  }
+
+  panic("the first item for a check isn't a duplicate")
 }
 
 // Only the queue can make a job, and package.stet keeps this from every module but notices.stet.

@@ -88,3 +88,25 @@ test "of two items for one check, the one that was accepted later is marked, tho
     expect queue.text_at("items.1.possible_duplicate_of") == direct
   })
 }
+
+test "a duplicate is marked, and the first isn't, though the clock was set back between them" {
+  with_server(() => {
+    (ann, staff) = (new_member("ann"), teller())
+    mended = unendorsed("10").deposit(ann).text_at("id")
+    first = good("10").deposit(ann).text_at("id")
+
+    // Through the shorter step, the store's time stands still, so all three times are equal.
+    step = each(30s, 5m)
+    move_clock(0s - step)
+    _ = good("10").correct(ann, mended)
+    move_clock(0s - step / 2)
+    _ = good("10").deposit(ann)
+
+    queue = staff.get("/staff/queue")
+    expect queue.int_at("items.size") == 3
+    for i, id in queued_ids(staff) {
+      mark = if id == first { "null" } else { "\"{first}\"" }
+      expect queue.json_at("items.{i}.possible_duplicate_of") == mark
+    }
+  })
+}

@@ -52,6 +52,10 @@ pub type State {
 
   // When each item that waits to be posted was accepted, by its id.
   queue: store.Table<Text, Moment, store.InMemory, QueueIndexes> = store.Table(),
+
+  // The ids of items whose check had been accepted already. Times of acceptance can't tell which
+  // came first, since they can tie, and the clock can be set back.
+  duplicates: store.Table<Text, ()> = store.Table(),
 }
 
 pub State is store.Tables
@@ -94,7 +98,7 @@ pub State is saved_state.Stored {
 
   fn rules(before: State, after: State, edit tx: Tx) {
     // A new table won't compile until it's listed here.
-    State { accounts, items, day_totals, queue } = after
+    State { accounts, items, day_totals, queue, duplicates } = after
 
     staff_set_limits =
       tx.role >= staff_role or accounts.all_changes(before.accounts, (_, was, now) => was == now)
@@ -205,6 +209,14 @@ pub State is saved_state.Stored {
     kept_queued_in_order =
       tx.keeps_rule("an item's place in the queue is its time of acceptance", queued_in_order)
     proved require kept_queued_in_order
+
+    marked_once = duplicates.all_changes(before.duplicates, (id, was, now) => {
+      was == now or (was is none and queue.has(id) and not is_accepted(before.items.get(id)))
+    })
+
+    kept_marked_once =
+      tx.keeps_rule("a duplicate is marked only when it's accepted, and stays so", marked_once)
+    proved require kept_marked_once
 
     // A proof can't see into the queue of jobs, so this one is only checked.
     mail_is_waiting = items.all_changes(before.items, (_, was, now) => {

@@ -204,6 +204,24 @@ test "an item's place in the queue is its time of acceptance" {
     == "an item's place in the queue is its time of acceptance"
 }
 
+test "a duplicate is marked only when it's accepted, and stays so" {
+  rule = "a duplicate is marked only when it's accepted, and stays so"
+  expect broken_by_ann(it => it.force_accept(upload_of(1))) is none
+  expect broken_by_ann(it => it.duplicates.put(each("good", "bad"), ())) == rule
+
+  var state = ann_at_noon()
+  state.force_accept(upload_of(60))
+  expect state.duplicates.has("new")
+  expect broken_rule(state, as_staff(), it => it.duplicates.remove("new")) == rule
+}
+
+test "an item that was accepted before marks were saved is still found by its time" {
+  var state = ann_at_noon()
+  state.force_deposit(accepted(upload_of(60), noon + 1ms))
+  state.duplicates.remove("new")
+  expect state.first_for_check(upload_of(60)) == "good"
+}
+
 test "a change gets one mail for each of its decisions, however it saved them" {
   before = ann_at_noon()
   var after = copy before, tx = as_member("ann")
