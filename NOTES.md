@@ -17,14 +17,16 @@
 ## What must always hold
 
 1. A check is accepted only if the amount that I keyed is the amount that was read, to the cent, and
-   its back is endorsed. If it's rejected, I'm told every reason.
+   its back is endorsed. If it's rejected, I'm told every reason, and no false one.
 2. I can correct a rejected item once, within its window. A second or a late correction changes
    nothing, and nor does a correction of an item that was accepted.
-3. My accepted deposits on one business day never add up to more than my daily limit.
+3. My accepted deposits on one business day never add up to more than my daily limit. Each
+   counts toward the business day on which it was decided.
 4. Each accepted item is queued for posting once, and a rejected one never is. Resending an upload
-   whose reply was lost doesn't deposit it twice.
+   whose reply was lost doesn't deposit it twice, and no other upload passes for a resend.
 5. I'm mailed at each decision.
-6. No other member can see or change my items or their images, and only staff can change my limit.
+6. No other member can see or change my items or their images, or learn of them or of my limit from
+   a reply. Only staff can change my limit.
 
 ## Other rules that a user would notice
 

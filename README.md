@@ -64,18 +64,41 @@ that it can be resent safely.
 
 ## What's proved, and what's tested
 
-These are proved for every route, and checked again at each change to the data:
+The proofs take the library's word for how the store keeps rows, and for who is signed in. They
+trust the capture record, the machine's clock and the time zone's data.
+
+**Proved for every route,** and checked again at each change to the data:
 - An accepted item's keyed amount equals its read amount, and its record says that it's endorsed.
+- A rejection has every reason that applies, and no other.
 - An item changes only by one correction, which its own member makes after a rejection and before
-  its window ends. An accepted item never changes, and no item is removed.
+  its window ends. That's the window that was set when the item was made. An accepted item never
+  changes, and no item is removed.
+- A decision has the time at which it was saved. It counts toward the first business day that hadn't
+  ended by then, going by the zone, the cutoff and the holidays.
 - Each member's total for a business day is the sum of the items accepted for that day, and nothing
   is accepted that would take it past their limit at that time. Only staff set a limit.
-- An item is queued when it's accepted and at no other time, and only staff take it off.
+- An item is queued when it's accepted and at no other time, under its time of acceptance, and only
+  staff take it off.
 
-These are proved of the functions that decide: an enrolled member's upload is accepted whenever it's
-good and fits their limit, a rejection has just the reasons that apply, a member's first correction
-of a rejected item is taken whenever it's in time, and a refused one changes nothing.
+These are about changes, so they say nothing of rows that an earlier version saved.
 
-The rest is only tested, including with crashes, power losses and requests that race: reading the
-form, working out the business day, applying the window's setting, resends, keeping images, marking
-duplicates, mail, what replies say, and keeping members from seeing each other's items.
+**Proved of the functions that today's routes call.** That a handler passes them the right request,
+and sends back what they return, is only tested.
+- An enrolled member's upload is accepted whenever it's good and fits their limit. Their first
+  correction of a rejected item is taken whenever it's in time, and a refused one changes nothing.
+- An upload under a key that its member has used is never taken as new. It counts as a resend just
+  when it goes to the same place, with the same amount, record and hashes of both images.
+- An item is shown to its member and to staff, and to nobody else.
+- What a member is told when they ask for an item or their limit, deposit, correct or resend doesn't
+  depend on anyone else's items, totals or limit. That includes refusals, but not how long a reply
+  takes or how a new id is made.
+- A member's list has only their own items. That its order and pages give nothing away is only tested.
+
+**Checked at each change, and not proved:** a change that decides leaves mail waiting for that member.
+The mail is added to every such change, whichever route made it. That there's one for each decision,
+what it says and that it's sent are only tested.
+
+**Only tested:** reading the form and the settings, signing in, keeping and sending images, marking
+duplicates, and what replies say. The tests include crashes, power losses and requests that race.
+They compare the server with a plain model, and check that no reply to another member or a guest
+shows a member's deposit, rejection, correction or change of limit.
