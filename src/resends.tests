@@ -110,3 +110,18 @@ test "whatever fails, an acknowledged upload is kept, and a retry doesn't save i
 fn deposit_and_correct(member: TestClient, id: Str) -> List<Reply> {
   [good("70").deposit(with_key(member, "d")), good("30").correct(with_key(member, "c"), id)]
 }
+
+// An app that sends the header counts on being able to resend. A test's client leaves out a header
+// that's "", so this sends a space, which HTTP drops.
+test "an empty key is refused, and isn't taken for no key" {
+  with_server(() => {
+    ann = new_member("ann")
+    id = unendorsed("10").deposit(ann).text_at("id")
+    (before, careless) = (ann.get("/deposits").body, with_key(ann, " "))
+    for reply in [good("10").deposit(careless), good("10").correct(careless, id)] {
+      expect reply.status() == 400 and reply.text_at("field") == "idempotency-key"
+    }
+
+    expect ann.get("/deposits").body == before
+  })
+}
