@@ -125,3 +125,33 @@ test "an empty key is refused, and isn't taken for no key" {
     expect ann.get("/deposits").body == before
   })
 }
+
+table KeyPart | text: Str | times: Size {
+  letter      | "k"       | 1
+  space       | " "       | 1
+  tab         | "\t"      | 1
+  quote       | "\""      | 1
+  comma       | ","       | 1
+  null_word   | "null"    | 1
+  longest     | "k"       | 255
+}
+
+// The proofs about resends begin once the header has been read, so this starts from the header.
+test "whatever its key, an upload that's sent twice is taken once, or refused both times" {
+  set_time_limit(5m)
+  parts = [each(KeyPart.all), each(KeyPart.all)]
+  key = parts.map(part => part.text.repeat(part.times)).join("")
+  is_correction = each(false, true)
+  with_server(() => {
+    ann = new_member("ann")
+    id = unendorsed("10").deposit(ann).text_at("id")
+    path = if is_correction { "/deposits/{id}/correction" } else { "/deposits" }
+    [first, again] =
+      [0, 1].map(_ => good("10").send(with_key(ann, key), path)) else panic("there are two replies")
+
+    is_usable = 1 <= key.trim().size <= 255  // HTTP drops the blanks around a header's value.
+    expect ann.get("/me").json_at("accepted_today") == if is_usable { "10.00" } else { "0.00" }
+    expect again.status() == first.status() and again.body == first.body
+    expect (first.status() == 400) == not is_usable
+  })
+}
