@@ -40,7 +40,8 @@
 - A form that can't be read gets a 4xx. It makes no item, sends no mail, and doesn't use up a
   correction. A refused correction isn't mailed either.
 - An upload that's resent under its key gets the item as it is now, however much later. A different
-  upload under that key gets 409 `key_reused`. Without a key, each upload is a new one.
+  upload under that key gets 409 `key_reused`. Without a key, each upload is a new one. A key that's
+  empty, or over 255 bytes, gets 400.
 - Of the items for one check, all but the first to be accepted are marked, even if the clock was set
   back between them. Windows, business days and the order of the queue do follow the machine's clock.
 - A mail is retried for three days, unless the relay rejects the address. Mails may arrive twice or

@@ -65,7 +65,10 @@ fn show_image(
 }
 
 // `attachments.create_many` ignores this header, so each item keeps the keys of its own uploads.
-data UploadHeaders is http.Header { idempotency_key: UploadKey? }
+data UploadHeaders { idempotency_key: UploadKey? }
+
+// An empty key is refused. If it counted as none, a resend under it would be a second deposit.
+UploadHeaders is http.Header { null_is_none = false }
 
 // A rejected upload makes an item too, so it also gets 201.
 fn deposit(
