@@ -112,6 +112,36 @@ test "a mail that's held up for almost three days still tells of its own decisio
   })
 }
 
+// 552 is how a relay says that a mailbox is full, and some say 550 when they're over a sending
+// limit.
+test "a mail that the relay refuses at first is sent once it's willing" {
+  set_time_limit(5m)
+  with_server(() => {
+    ann = new_member("ann")
+    set_peer("smtp", :status(each(550, 552)))
+    _ = unendorsed("10").deposit(ann)
+    wait(1m)
+
+    since = checkpoint()
+    set_peer("smtp", :ok)
+    expect becomes_true(2h, () => was_mailed(since, "Your deposit of $10.00 was rejected"))
+  })
+}
+
+test "a mail outlasts an outage from Friday to Tuesday" {
+  set_time_limit(5m)
+  with_server(() => {
+    ann = new_member("ann")
+    set_peer("smtp", :down)
+    _ = unendorsed("10").deposit(ann)
+    wait(96h)
+
+    since = checkpoint()
+    set_peer("smtp", :ok)
+    expect becomes_true(15m, () => was_mailed(since, "Your deposit of $10.00 was rejected"))
+  })
+}
+
 test "whatever fails, a decision is mailed, and any second copy has the same id" {
   set_time_limit(5m)
   with_server(() => {
