@@ -1,5 +1,6 @@
 import server/scenarios {
-  Checkpoint, Reply, becomes_true, checkpoint, last_as_reply, power_loss, set_peer, start, wait,
+  Checkpoint, PeerResponse, Reply, becomes_true, checkpoint, last_as_reply, move_clock, power_loss,
+  set_peer, start, wait,
 }
 import ./helpers { Check, good, new_member, unendorsed, with_key, with_server, with_settings }
 
@@ -139,6 +140,29 @@ test "a mail outlasts an outage from Friday to Tuesday" {
     since = checkpoint()
     set_peer("smtp", :ok)
     expect becomes_true(15m, () => was_mailed(since, "Your deposit of $10.00 was rejected"))
+  })
+}
+
+test "whatever the relay does for up to 30 days, each decision is mailed once it works again" {
+  set_time_limit(5m)
+  refusals = [421, 450, 452, 535, 550, 551, 552, 553, 554].map(code => PeerResponse.status(code))
+  trouble = each(refusals + [:down, :drop, :stall])
+  days = each(0, 29)
+  with_server(() => {
+    ann = new_member("ann")
+    set_peer("smtp", trouble)
+    _ = good("10").correct(ann, unendorsed("10").deposit(ann).text_at("id"))
+    wait(1m)
+    move_clock(24h * days)
+    wait(20m)
+    power_loss()
+    start([])
+
+    since = checkpoint()
+    set_peer("smtp", :ok)
+    expect becomes_true(2h, () => since.outgoing_calls("MAIL").size == 2)
+    expect was_mailed(since, "Your deposit of $10.00 was rejected")
+    expect was_mailed(since, "Your corrected deposit of $10.00 was accepted")
   })
 }
 
