@@ -44,8 +44,9 @@
   empty, or over 255 bytes, gets 400.
 - Of the items for one check, all but the first to be accepted are marked, even if the clock was set
   back between them. Windows, business days and the order of the queue do follow the machine's clock.
-- A mail is retried for three days, unless the relay rejects the address. Mails may arrive twice or
-  out of order, and never have the account line.
+- A decision's mail is retried for 30 days, even if the relay refuses it, as for a full mailbox. Then
+  it's given up, which is logged. Mails may arrive twice, out of order or after the window has ended,
+  and never have the account line.
 - Only an image's first bytes are checked. No amount or limit is over $99,999,999.99, and an account
   line has at most 200 bytes.
 - Items and images are kept for good. A member may store 50 GiB, in at most 100,000 images.

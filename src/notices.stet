@@ -1,4 +1,5 @@
 // Mails a member at each decision. state.stet adds the job to the change that saves the decision.
+import error
 import smtp
 import zone { Zone }
 import server/jobs
@@ -11,17 +12,29 @@ import ./state { Notice, database }
 pub fn send_all(sender: smtp.Address) { state.run_notices(job => send(sender, job)) }
 
 fn send(sender: smtp.Address, job: jobs.Job<Notice>) {
+  // A notice is done with only when the relay has taken its mail.
+  claim if succeeds { mail.try_send returned :done(_) }
+
   item = database.state().item_for(job)
   member = database.members().get(item.member_id) else panic("no member is ever removed")
   address = smtp.Address.parse_international(member.name) else panic("enrolling checks the address")
   Letter { subject, text } = write_letter(job.value, item, policy.current().calendar.zone)
-  jobs.require_sent(mail.try_send(job.idempotency_key, smtp.Mail {
+  verdict = mail.try_send(job.idempotency_key, smtp.Mail {
     sender: smtp.Mailbox { name: "", address: sender },
     to: [smtp.Mailbox { name: "", address }],
     subject,
     text,
-  }))
+  })
+
+  // A relay refuses mail for a full mailbox, or over its own sending limit, in the same way as for
+  // a bad address. So no refusal is final.
+  jobs.require_sent(match take verdict {
+    :give_up(refusal, _) => :retry(error.with_retry_after(refusal, wait_after_refusal))
+    other => other
+  })
 }
+
+const wait_after_refusal = 10m  // The queue would cut a longer wait down to this.
 
 data Letter { subject: Text, text: Text }
 

@@ -125,7 +125,7 @@ test "a mail that the relay refuses at first is sent once it's willing" {
 
     since = checkpoint()
     set_peer("smtp", :ok)
-    expect becomes_true(2h, () => was_mailed(since, "Your deposit of $10.00 was rejected"))
+    expect becomes_true(15m, () => was_mailed(since, "Your deposit of $10.00 was rejected"))
   })
 }
 
@@ -160,9 +160,39 @@ test "whatever the relay does for up to 30 days, each decision is mailed once it
 
     since = checkpoint()
     set_peer("smtp", :ok)
-    expect becomes_true(2h, () => since.outgoing_calls("MAIL").size == 2)
+    expect becomes_true(15m, () => since.outgoing_calls("MAIL").size == 2)
     expect was_mailed(since, "Your deposit of $10.00 was rejected")
     expect was_mailed(since, "Your corrected deposit of $10.00 was accepted")
+  })
+}
+
+test "a refused mail waits ten minutes for its next try, and holds up nobody else's" {
+  with_server(() => {
+    (ann, bo) = (new_member("ann"), new_member("bo"))
+    set_peer("smtp", :status(550))
+    _ = unendorsed("10").deposit(ann)
+    wait(1m)
+
+    since = checkpoint()
+    set_peer("smtp", :ok)
+    _ = good("10").deposit(bo)
+    expect becomes_true(20s, () => since.outgoing_calls("MAIL bo@example.com").size == 1)
+    wait(8m)
+    expect since.outgoing_calls("MAIL ann@example.com").is_empty()
+    expect becomes_true(15m, () => was_mailed(since, "Your deposit of $10.00 was rejected"))
+  })
+}
+
+test "a mail that's still refused after 30 days is given up, and that's logged" {
+  with_server(() => {
+    ann = new_member("ann")
+    set_peer("smtp", :status(550))
+    _ = good("10").deposit(ann)
+    wait(1m)
+
+    since = checkpoint()
+    move_clock(24h * 30)
+    expect becomes_true(1m, () => since.was_logged("jobs: gave up on"))
   })
 }
 

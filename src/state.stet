@@ -74,7 +74,7 @@ Notices is jobs.Queue {
 
 // Has `send` mail each notice, until the server stops.
 pub fn run_notices(send: concurrent fn(jobs.Job<Notice>) fails error.Error) {
-  Notices {}.run_calls(database, :one_peer, send)
+  Notices {}.run_calls(database, :one_peer, send, jobs.Options { give_up: :after(24h * 30) })
 }
 
 pub const database = saved_state.Database<State>.new()
