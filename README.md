@@ -86,6 +86,10 @@ These are about changes, so they say nothing of rows that an earlier version sav
 and sends back what they return, is only tested.
 - An enrolled member's upload is accepted whenever it's good and fits their limit. Their first
   correction of a rejected item is taken whenever it's in time, and a refused one changes nothing.
+  The item that they get back is the one that was saved.
+- A member is shown their own limit, and their own total for the day that's asked about.
+- The queue lists only items that are waiting, each as it was saved. That it leaves none out, and
+  keeps them in order, is only tested.
 - An upload under a key that its member has used is never taken as new. It counts as a resend just
   when it goes to the same place, with the same amount, record and hashes of both images.
 - An item is shown to its member and to staff, and to nobody else.
@@ -95,10 +99,11 @@ and sends back what they return, is only tested.
 - A member's list has only their own items. That its order and pages give nothing away is only tested.
 
 **Checked at each change, and not proved:** a change that decides leaves mail waiting for that member.
-The mail is added to every such change, whichever route made it. That there's one for each decision,
-what it says and that it's sent are only tested.
+The mail is added to every such change, whichever route made it. A try at sending it is proved to
+count as done only if the relay took it. That there's one for each decision, what it says and that
+it's retried are only tested.
 
-**Only tested:** reading the form and the settings, signing in, keeping and sending images, marking
-duplicates, and what replies say. The tests include crashes, power losses and requests that race.
-They compare the server with a plain model, and check that no reply to another member or a guest
-shows a member's deposit, rejection, correction or change of limit.
+**Only tested:** reading the form, its key and the settings, signing in, keeping and sending images,
+marking duplicates, and what replies say. The tests include crashes, power losses and requests that
+race. They compare the server with a plain model, and check that no reply to another member or a
+guest shows a member's deposit, rejection, correction or change of limit.

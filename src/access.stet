@@ -5,6 +5,13 @@ part of state
 pub data Usage { daily_limit: Amount, business_day: Date, accepted: Amount }
 
 pub fn State.own_usage(self, caller: SignedIn<Text>, business_day: Date) -> Usage? {
+  claim (result is none) == not @accounts.has(caller.id)
+  claim if result is some(usage) {
+    usage.daily_limit == @accounts.row(caller.id)?.daily_limit
+      and usage.business_day == business_day
+      and usage.accepted == (@day_totals.row((caller.id, business_day)) else 0)
+  }
+
   @usage(caller.id, business_day)
 }
 
@@ -56,11 +63,28 @@ pub data QueuedItem { id: Text, item: Item, possible_duplicate_of: Text? }
 
 // The items that wait to be posted, in the order that they were accepted.
 pub fn State.queued_items(self, _staff: Staff<Text>, wanted: WantedPage) -> store.Page<QueuedItem> {
-  @queue.all_by(it => it.accepted_at).page(wanted.from, wanted.limit, (id, _) => {
+  // Whoever posts from this list posts only what's waiting, as it was saved.
+  claim every listed in result.items {
+    @queue.has(listed.id) and @items.row(listed.id) == listed.item
+  }
+
+  ids = @queue.all_by(it => it.accepted_at).page<Text>(wanted.from, wanted.limit, (id, _) => id)
+  var items = List<QueuedItem>()
+  for id in ids.items {
+    invariant every listed in items {
+      @queue.has(listed.id) and @items.row(listed.id) == listed.item
+    }
+
     item = @items.get(id) else panic("no item is ever removed")
     first_id = @first_for_check(item.latest().upload)
-    QueuedItem { id, item, possible_duplicate_of: if first_id == id { none } else { first_id } }
-  })
+    items.push(QueuedItem {
+      id,
+      item,
+      possible_duplicate_of: if first_id == id { none } else { first_id },
+    })
+  }
+
+  store.Page { items, next: ids.next }
 }
 
 // Items that are older than the table `duplicates` aren't in it, so among those this goes by time.

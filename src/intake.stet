@@ -16,6 +16,9 @@ pub fn State.deposit(
     @items.get(id)?.original == (old self).decide(tx, upload, business_day)
   }
 
+  // The member is told what was saved.
+  claim if succeeds { result == @items.row(id) }
+
   original = @decide(tx, upload, business_day)
   item = Item { member_id: tx.user_id, original, correction_window }
   @items.insert(id, item)
@@ -35,6 +38,8 @@ pub fn State.correct(edit self, tx: Tx, id: Str, upload: Upload, business_day: D
     @items.get(id) is some(saved)
       and saved.correction == (old self).decide(tx, upload, business_day)
   }
+
+  claim if succeeds { result == @items.row(id) }
 
   var item = error.found(@items.get(id))
   if item.member_id != tx.user_id { fail error.not_found() }
