@@ -13,6 +13,17 @@
   the limit at each acceptance. Refusing the change would keep staff from stopping a member at once.
 - **Can the capture record be trusted?** The service doesn't read the images, and nothing signs the
   record, so a member who bypasses the app can write their own. The images are kept for staff.
+- **Should a closed window stay closed if the clock is set back?** Today it reopens, so a correction
+  that was refused as late can then be taken. Saving the closure would stop that, but a clock that
+  ran fast by mistake would then close every open window for good.
+- **How much may a member upload?** Rejected uploads are stored too, even with a limit of 0, so one
+  member can put 50 GiB on the disk in minutes, and a full disk stops everyone's deposits. That quota
+  is also for life: a member who reaches it can't deposit or correct again. A daily cap on uploads,
+  and a time after which images are deleted, would mend both, but SPEC.md gives neither.
+- **How do staff lose access?** No route disables an account, so a teller who leaves can still sign
+  in, see every check and change limits. Changing `STAFF_EMAIL` only adds another account.
+- **How does whoever posts know whose check it is?** The queue gives a member's id, and staff can look
+  a member up only by address. So the posting system has to keep the id that enrolling returns.
 
 ## What must always hold
 
@@ -50,4 +61,6 @@
 - Only an image's first bytes are checked. No amount or limit is over $99,999,999.99, and an account
   line has at most 200 bytes.
 - Items and images are kept for good. A member may store 50 GiB, in at most 100,000 images.
+- Enrolling an address again before its member has chosen a password replaces their limit and their
+  code. After that it gets 409.
 - Staff can't deposit. Accounts can't be closed, but a limit of 0 stops a member's deposits.

@@ -21,6 +21,7 @@ the member at each decision. It keeps its data and the images in one folder.
 | `CUTOFF` | The local time at which a business day ends, such as `17:00` | midnight |
 | `HOLIDAYS` | Dates that aren't business days, such as `2027-07-05,2027-09-06` | none |
 | `HOST`, `PORT`, `DATA` | Where it listens, and its folder | `127.0.0.1`, `8080`, `data` |
+| `STET_BEHIND_PROXY` | Set it to `https` behind a proxy that adds TLS. Otherwise all callers count as one, and anyone can use up everyone's requests for a new password | none |
 
 Staff log in and enroll a member. Each login's reply has a `token`, which is `$STAFF` or `$ANN` here.
 
