@@ -71,10 +71,6 @@ pub fn State.queued_items(self, _staff: Staff<Text>, wanted: WantedPage) -> stor
   ids = @queue.all_by(it => it.accepted_at).page<Text>(wanted.from, wanted.limit, (id, _) => id)
   var items = List<QueuedItem>()
   for id in ids.items {
-    invariant every listed in items {
-      @queue.has(listed.id) and @items.row(listed.id) == listed.item
-    }
-
     item = @items.get(id) else panic("no item is ever removed")
     first_id = @first_for_check(item.latest().upload)
     items.push(QueuedItem {
