@@ -2,37 +2,7 @@
 # Runs the built server, for what a simulation can't show: real sockets and files, curl's forms, and
 # the largest images.
 set -e
-
-export SMTP=log MAIL_FROM=deposits@example.com
-export STAFF_EMAIL=teller@example.com STAFF_PASSWORD='teller password'
-
-fail() { echo "failed: $1" >&2; tail -n 20 log >&2; exit 1; }
-same() { [ "$1" = "$2" ] || fail "expected $2, but got $1"; }
-field() { sed -n "s/.*\"$1\":\"\([^\"]*\)\".*/\1/p" reply; }
-
-# Waits up to 30 seconds for a command to succeed.
-eventually() {
-  for _ in $(seq 300); do "$@" && return; sleep 0.1; done
-  fail "gave up on $*"
-}
-
-start() {
-  "$PROGRAM" >>log 2>&1 &
-  server=$!
-  eventually curl -sf -o /dev/null "$URL/healthz"
-}
-
-# Takes a token, a path and more of curl's arguments. Prints the status, and saves the body in reply.
-call() {
-  token=$1 path=$2
-  shift 2
-  curl -s -m 60 -o reply -w '%{http_code}' -H "Authorization: Bearer $token" "$@" "$URL$path"
-}
-
-log_in() {
-  curl -sf -o reply "$URL/login" -d "name=$1@example.com" -d "password=$1 password"
-  field token
-}
+. "$(dirname "$0")/helpers.sh"
 
 # Takes a path, the keyed amount and the front image. The app always reads 10.00.
 upload() {
@@ -51,16 +21,8 @@ for setting in CUTOFF=5pm TIME_ZONE=Mars HOLIDAYS=2027-02-30 CORRECTION_WINDOW=0
   same "$setting $status" "$setting 2"
 done
 
-trap 'kill -KILL "$server" 2>/dev/null || true' EXIT
 start
-
-staff=$(log_in teller)
-same "$(call "$staff" /staff/members -d '{"email":"ann@example.com","daily_limit":50}' \
-  -H 'content-type: application/json')" 201
-eventually grep -Eq 'mail: +[0-9a-z]{32}$' log
-code=$(sed -En 's/.*mail: +([0-9a-z]{32})$/\1/p' log)
-curl -sf "$URL/password" -d "code=$code" -d 'password=ann password'
-ann=$(log_in ann)
+enroll_ann 50
 
 same "$(upload /deposits 10 too_big.jpg)" 413
 same "$(upload /deposits 10.01 front.jpg) $(field status)" '201 rejected'
