@@ -18,12 +18,22 @@ import ./notices
 import ./policy
 import ./posting
 import ./privacy
-import ./state { database, staff_role }
+import ./state { State, database, staff_role }
 
 const store_options: saved_state.Options = saved_state.Options {
   members: members.Options { names: :confirmed_emails },
   // Images are never deleted, so this has to last a member for years.
   files: attachments.Options { max_bytes_per_owner: 50 << 30 },
+}
+
+// Images are never deleted, so any quota would be for life. However much has been stored, the store
+// has to allow more, or it could refuse a correction that `State.correct` has taken.
+claim before saved_state.Database<State>.open(_, options) {
+  every stored: Size {
+    stored <= options.files.max_files_per_owner
+      and stored <= options.files.max_bytes_per_owner
+      and stored <= options.files.max_bytes_total
+  }
 }
 
 fn add_routes(edit router: http.Router<Text>, sender: smtp.Address) {
