@@ -17,9 +17,7 @@
   that was refused as late can then be taken. Saving the closure would stop that, but a clock that
   ran fast by mistake would then close every open window for good.
 - **How much may a member upload?** Rejected uploads are stored too, even with a limit of 0, so one
-  member can put 50 GiB on the disk in minutes, and a full disk stops everyone's deposits. That quota
-  is also for life: a member who reaches it can't deposit or correct again. A daily cap on uploads,
-  and a time after which images are deleted, would mend both, but SPEC.md gives neither.
+  member can fill the disk, and a full disk stops everyone's deposits.
 - **How do staff lose access?** No route disables an account, so a teller who leaves can still sign
   in, see every check and change limits. Changing `STAFF_EMAIL` only adds another account.
 - **How does whoever posts know whose check it is?** The queue gives a member's id, and staff can look
@@ -29,8 +27,8 @@
 
 1. A check is accepted only if the amount that I keyed is the amount that was read, to the cent, and
    its back is endorsed. If it's rejected, I'm told every reason, and no false one.
-2. I can correct a rejected item once, within its window. A second or a late correction changes
-   nothing, and nor does a correction of an item that was accepted.
+2. However much I've deposited before, I can correct a rejected item once, within its window. A second
+   or a late correction changes nothing, and nor does a correction of an item that was accepted.
 3. My accepted deposits on one business day never add up to more than my daily limit. Each
    counts toward the business day on which it was decided.
 4. Each accepted item is queued for posting once, and a rejected one never is. Resending an upload
@@ -60,7 +58,7 @@
   and never have the account line.
 - Only an image's first bytes are checked. No amount or limit is over $99,999,999.99, and an account
   line has at most 200 bytes.
-- Items and images are kept for good. A member may store 50 GiB, in at most 100,000 images.
+- Items and images are kept for good. No member has a quota for life, of images or of bytes.
 - Enrolling an address again before its member has chosen a password replaces their limit and their
   code. After that it gets 409.
 - Staff can't deposit. Accounts can't be closed, but a limit of 0 stops a member's deposits.

@@ -22,8 +22,10 @@ import ./state { State, database, staff_role }
 
 const store_options: saved_state.Options = saved_state.Options {
   members: members.Options { names: :confirmed_emails },
-  // Images are never deleted, so this has to last a member for years.
-  files: attachments.Options { max_bytes_per_owner: 50 << 30 },
+  files: attachments.Options {
+    max_bytes_per_owner: system.no_limit,
+    max_files_per_owner: system.no_limit,
+  },
 }
 
 // Images are never deleted, so any quota would be for life. However much has been stored, the store
