@@ -17,6 +17,7 @@ the member at each decision. It keeps its data and the images in one folder.
 | `MAIL_FROM` | The address that mail comes from | needed |
 | `STAFF_EMAIL`, `STAFF_PASSWORD` | Adds a staff account at startup, once for each address | none |
 | `CORRECTION_WINDOW` | How long after its rejection an item may be corrected, from `1s` to `365d` | `72h` |
+| `DAILY_ITEMS` | How many new items a member may make on one business day, accepted or rejected, from 1 to 100000 | `50` |
 | `TIME_ZONE` | The zone of business days, such as `America/Chicago` | UTC |
 | `CUTOFF` | The local time at which a business day ends, such as `17:00` | midnight |
 | `HOLIDAYS` | Dates that aren't business days, such as `2027-07-05,2027-09-06` | none |
@@ -45,7 +46,7 @@ while it may be corrected. `original` and `correction` each have an upload's amo
 
 | Route | Who | What it does |
 |-|-|-|
-| `POST /deposits` | member | Makes an item, and answers 201 whether it's accepted or rejected |
+| `POST /deposits` | member | Makes an item, and answers 201 whether it's accepted or rejected. Past `DAILY_ITEMS`, it's refused with 429 `too_many_items` |
 | `POST /deposits/:id/correction` | its member | Takes the same form. It's refused with 409 `already_corrected`, `window_closed` or `not_rejected` |
 | `GET /deposits` | member | Lists their items, newest first |
 | `GET /deposits/:id` | its member, staff | Shows an item |

@@ -109,3 +109,17 @@ pub spec fn State.agrees_on_rows_of(self, member_id: Str, other: State) -> Bool 
       }
     }
 }
+
+// The daily cap goes by a count in an index, which other members' items don't move.
+pub proof fn own_items_count_alike(a: State, b: State, member_id: Text, day: Date) {
+  require a.agrees_on_rows_of(member_id, b)
+  claim a.count_made_on(member_id, day) == b.count_made_on(member_id, day)
+
+  spec in_a = a.items.rows_with(it => it.made_on, (member_id, day))
+  spec in_b = b.items.rows_with(it => it.made_on, (member_id, day))
+  prove every id: Text { identical(in_a.get(id), in_b.get(id)) }
+  prove in_a == in_b
+  proof pigeonhole(in_a.keys(), id => id, in_b.keys())
+  proof pigeonhole(in_b.keys(), id => id, in_a.keys())
+  prove in_a.size() == in_b.size()
+}

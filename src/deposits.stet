@@ -79,8 +79,8 @@ fn deposit(
   Created(receive(caller, headers, form, (state, tx, upload) => {
     if state.find_repeat(tx, upload, none) is some((id, item)) { return ItemView(id, item, tx.now) }
 
-    (id, window) = (tx.new_id(), policy.current().correction_window)
-    item = state.deposit(tx, id, upload, policy.business_day(tx.now), window)
+    (id, day, given) = (tx.new_id(), policy.business_day(tx.now), policy.current())
+    item = state.deposit(tx, id, upload, day, given.correction_window, given.daily_items)
     ItemView(id, item, tx.now)
   }))
 }

@@ -2,7 +2,7 @@
 // together can't each use the same part of a daily limit.
 part of state
 
-// Makes a new item from the caller's upload.
+// Makes a new item from the caller's upload, unless they've made `daily_items` on that day already.
 pub fn State.deposit(
   edit self,
   tx: Tx,
@@ -10,14 +10,26 @@ pub fn State.deposit(
   upload: Upload,
   business_day: Date,
   correction_window: Duration,
+  daily_items: Int,
 ) -> Item {
-  claim succeeds == old @accounts.has(tx.user_id)
+  claim succeeds
+    == (old @accounts.has(tx.user_id)
+      and (old self).count_made_on(tx.user_id, business_day) < daily_items)
+  claim if fails { identical(self, old self) }
   claim if succeeds {
     @items.get(id)?.original == (old self).decide(tx, upload, business_day)
   }
 
   // The member is told what was saved.
   claim if succeeds { result == @items.row(id) }
+
+  if @count_made_on(tx.user_id, business_day) >= daily_items {
+    fail error.new(
+      429,
+      "You've sent as many checks as you can for now. Send this one on a later business day.",
+      code: "too_many_items",
+    )
+  }
 
   original = @decide(tx, upload, business_day)
   item = Item { member_id: tx.user_id, original, correction_window }
@@ -161,4 +173,19 @@ fn State.follow_decision(edit self, id: Str, item: Item) {
 
 fn State.accepted_on(self, member_id: Str, business_day: Date) -> Amount {
   @day_totals.get((member_id, business_day)) else 0
+}
+
+// How many items a member made on a business day, whatever has become of them since.
+fn State.count_made_on(self, member_id: Text, business_day: Date) -> Int {
+  // The code and the rules both call this, so only this claim would notice a slip in the index.
+  claim every id: Text {
+    @items.rows_with(it => it.made_on, (member_id, business_day)).has(id)
+      == (@items.row(id) is some(item)
+        and item.member_id == member_id
+        and item.original.business_day == business_day)
+  }
+
+  claim result == min(@items.rows_with(it => it.made_on, (member_id, business_day)).size(), 1 << 50)
+
+  @items.count_by(it => it.made_on, (member_id, business_day))
 }

@@ -5,7 +5,8 @@ import tzdata
 import zone { Zone }
 import ./calendar { Calendar }
 
-pub data Policy { calendar: Calendar, correction_window: Duration }
+// `daily_items` is the cap on how many new items a member may make on one business day.
+pub data Policy { calendar: Calendar, correction_window: Duration, daily_items: Int }
 
 pub fn current() -> Frozen<Policy> { settings.Given<Policy>.get() }
 
@@ -25,7 +26,13 @@ pub fn from_settings() -> Policy {
     fail settings.invalid("CORRECTION_WINDOW", "it has to be from 1s to 365d")
   }
 
-  Policy { calendar, correction_window }
+  // `settings.int` would take an empty value for no setting at all.
+  if Env.get("DAILY_ITEMS") is some(value) and value.is_blank() {
+    fail settings.invalid("DAILY_ITEMS", "it's empty")
+  }
+
+  daily_items = settings.int("DAILY_ITEMS", min: 1, max: 100_000) else 50
+  Policy { calendar, correction_window, daily_items }
 }
 
 // Whoever writes 00:00 may mean the end of the day, but it would put every deposit on the next.

@@ -48,12 +48,14 @@ pub fn depositing_tells_nothing(
   upload: Upload,
   day: Date,
   window: Duration,
+  daily_items: Int,
 ) -> ProofOnly<Bool> fails nothing {
   proved require a.agrees_on_rows_of(tx.user_id, b)
   claim result
 
-  in_a = outcome(() => a.deposit(tx, id, upload, day, window))
-  in_b = outcome(() => b.deposit(tx, id, upload, day, window))
+  proof state.own_items_count_alike(a, b, tx.user_id, day)
+  in_a = outcome(() => a.deposit(tx, id, upload, day, window, daily_items))
+  in_b = outcome(() => b.deposit(tx, id, upload, day, window, daily_items))
   proof_only(identical(in_a, in_b) and a.agrees_on_rows_of(tx.user_id, b))
 }
 

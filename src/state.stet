@@ -22,6 +22,7 @@ pub data Account { daily_limit: Amount }
 
 pub data ItemIndexes {
   member: store.Index<Text>,
+  made_on: store.Index<(Text, Date)>,                // by member id and first business day
   upload_key: store.Index<(Text, Text)>,             // by member id and key
   accepted_check: store.Index<(Text, Int, Moment)>,  // by `check_identity` and time of acceptance
 }
@@ -29,6 +30,7 @@ pub data ItemIndexes {
 pub ItemIndexes is store.Indexes<Text, Item> {
   fn add_keys(edit self, _id: Text, item: Item) {
     @member.add(item.member_id)
+    @made_on.add((item.member_id, item.original.business_day))
     if item.original.upload.key is some(key) { @upload_key.add_unique((item.member_id, key)) }
     if item.correction?.upload.key is some(key) { @upload_key.add_unique((item.member_id, key)) }
 
@@ -153,6 +155,15 @@ pub State is saved_state.Stored {
 
     kept_window_as_set = tx.keeps_rule("a new item gets the window that's set", window_as_set)
     proved require kept_window_as_set
+
+    within_cap = items.all_changes(before.items, (_, was, now) => match (was, now) {
+      (none, some(item)) => after.count_made_on(item.member_id, item.original.business_day)
+        <= policy.current().daily_items
+      else => true
+    })
+
+    kept_within_cap = tx.keeps_rule("no item is made past the daily cap", within_cap)
+    proved require kept_within_cap
 
     // The daily limit takes two rules. The first keeps each total right, and the second limits it.
     totals_add_up = items.totals_match(

@@ -8,8 +8,13 @@ import ./decision { Capture, KeyedAmount, Reason }
 import ./item { Image }
 import ./policy { Policy }
 
-with settings.Given =
-  settings.give(Policy { calendar: Calendar { zone: Zone.new_utc() }, correction_window: 1h })
+const daily_items = 3
+
+with settings.Given = settings.give(Policy {
+  calendar: Calendar { zone: Zone.new_utc() },
+  correction_window: 1h,
+  daily_items,
+})
 
 // Returns the name of the rule that this edit breaks, if any.
 fn broken_rule(before: State, take tx: Tx, make_edit: fn(edit State)) -> Text? {
@@ -47,8 +52,8 @@ fn ann_at_noon() -> State {
   var state = State {}
   tx = as_member("ann")
   state.set_daily_limit("ann", 100)
-  _ = state.deposit(tx, "good", upload_of(60), time.date(noon), 1h)
-  _ = state.deposit(tx, "bad", upload_of(10, is_endorsed: false), time.date(noon), 1h)
+  _ = state.deposit(tx, "good", upload_of(60), time.date(noon), 1h, daily_items)
+  _ = state.deposit(tx, "bad", upload_of(10, is_endorsed: false), time.date(noon), 1h, daily_items)
   state
 }
 
@@ -151,6 +156,22 @@ test "a deposit on a weekend has to count toward Monday" {
 test "a new item gets the window that's set" {
   expect broken_by_ann(it => it.force_deposit(accepted(upload_of(1)), each(59m, 61m)))
     == "a new item gets the window that's set"
+}
+
+test "no item is made past the daily cap" {
+  var state = ann_at_noon()
+  _ = state.deposit(as_member("ann"), "third", upload_of(1), time.date(noon), 1h, daily_items)
+  fourth = each(accepted(upload_of(2)), Attempt {
+    ..accepted(upload_of(500)),
+    reasons: [:over_daily_limit],
+  })
+
+  expect broken_rule(state, as_member("ann"), it => it.force_deposit(fourth))
+    == "no item is made past the daily cap"
+
+  // A correction is no new item, even for a member who made more under a higher cap.
+  state.force_deposit(fourth)
+  expect broken_rule(state, as_member("ann"), it => it.force_correct("bad")) is none
 }
 
 fn broken_by_rejecting(upload: Upload, reasons: [Reason]) -> Text? {

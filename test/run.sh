@@ -16,7 +16,8 @@ jpeg front.jpg $largest
 jpeg back.jpg $largest
 jpeg too_big.jpg $((largest + 1))
 
-for setting in CUTOFF=5pm TIME_ZONE=Mars HOLIDAYS=2027-02-30 CORRECTION_WINDOW=0s MAIL_FROM=nobody; do
+for setting in CUTOFF=5pm TIME_ZONE=Mars HOLIDAYS=2027-02-30 CORRECTION_WINDOW=0s MAIL_FROM=nobody \
+  DAILY_ITEMS=0 DAILY_ITEMS=100001 DAILY_ITEMS=many DAILY_ITEMS=1.5 DAILY_ITEMS=; do
   timeout 10 env "$setting" "$PROGRAM" >>log 2>&1 && status=0 || status=$?
   same "$setting $status" "$setting 2"
 done
