@@ -32,6 +32,12 @@ table Pause   | hours: Int {
   long        | 96
 }
 
+// No run of generated actions reaches the loose one.
+table Cap | items: Int {
+  tight   | 2
+  loose   | 50
+}
+
 const first_limit = 100
 const window_hours = 30
 
@@ -51,6 +57,7 @@ data ModelItem {
   id: Text,
   member: Member,
   made_at_hour: Int,
+  made_on_day: Int,
   is_accepted: Bool,
   is_corrected: Bool,
 }
@@ -67,6 +74,7 @@ data Acceptance {
 data Model {
   staff: TestClient,
   clients: List<TestClient>,
+  cap: Cap,
   limits: List<Int> = [first_limit, first_limit],
   hour: Int = 9,  // since the start of Monday
   items: List<ModelItem> = [],
@@ -142,11 +150,18 @@ fn Model.act(edit self, action: Action, since: Checkpoint) -> Bool {
   match action {
     :deposit(member, form) => {
       reply = form.check().deposit(@client(member))
+      if @items.count(it => it.member == member and it.made_on_day == @business_day())
+          >= @cap.items {
+        expect reply.status() == 429 and reply.text_at("error") == "too_many_items"
+        return false
+      }
+
       is_accepted = @decide(member, form, "original", reply, since)
       @items.push(ModelItem {
         id: reply.text_at("id"),
         member,
         made_at_hour: @hour,
+        made_on_day: @business_day(),
         is_accepted,
         is_corrected: false,
       })
@@ -224,10 +239,10 @@ fn Model.compare_queue(self) {
   }
 }
 
-fn play(actions: [Action]) {
-  with_settings(["CORRECTION_WINDOW={window_hours}h"], () => {
+fn play(actions: [Action], cap: Cap) {
+  with_settings(["CORRECTION_WINDOW={window_hours}h", "DAILY_ITEMS={cap.items}"], () => {
     clients = Member.all.map(member => new_member(member.name, "{first_limit}"))
-    var model = Model { staff: teller(), clients }
+    var model = Model { staff: teller(), clients, cap }
     for action in actions {
       since = checkpoint()
       has_decided = model.act(action, since)
@@ -239,14 +254,14 @@ fn play(actions: [Action]) {
   })
 }
 
-test "the server agrees with a plain list of items" (actions: Actions) {
+test "the server agrees with a plain list of items" (actions: Actions, cap: Cap) {
   set_time_limit(5m)
-  play(actions)
+  play(actions, cap)
 }
 
 // Generated actions are mostly few, so this makes sure of a long run that reaches each refusal.
 test "the server agrees with the list through a busy week" {
-  play([
+  actions: List<Action> = [
     :deposit(:ann, :miskeyed),
     :deposit(:ann, :large),
     :deposit(:bo, :small),
@@ -270,5 +285,7 @@ test "the server agrees with the list through a busy week" {
     :deposit(:bo, :small),
     :set_limit(:bo, :high),
     :correct(0, :small),
-  ])
+  ]
+
+  play(actions, each(Cap.all))
 }
