@@ -16,6 +16,7 @@ the member at each decision. It keeps its data and the images in one folder.
 | `SMTP_LOGIN` | user:password@HOST, if the relay needs a login | none |
 | `MAIL_FROM` | The address that mail comes from | needed |
 | `STAFF_EMAIL`, `STAFF_PASSWORD` | Adds a staff account at startup, once for each address | none |
+| `FORMER_STAFF` | Addresses of staff to shut out at startup, with commas between. **It can't be undone,** even by dropping the setting. An address that never was staff stops the server from starting | none |
 | `CORRECTION_WINDOW` | How long after its rejection an item may be corrected, from `1s` to `365d` | `72h` |
 | `DAILY_ITEMS` | How many new items a member may make on one business day, accepted or rejected, from 1 to 100000 | `50` |
 | `TIME_ZONE` | The zone of business days, such as `America/Chicago` | UTC |

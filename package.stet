@@ -12,3 +12,7 @@ limits src/main.stet
   nobody may use saved_state.Tx.skip_proof
   // This gives any member's item, without asking who wants it.
   only src/notices may use src/state.State.item_for
+  // Staff who have been shut out stay out, and no route can set another's password or role.
+  nobody may use members.enable
+  only src/former_staff may use members.allowed_by_app
+  only src/main may use src/former_staff.stet

@@ -14,6 +14,7 @@ import server/members
 import server/saved_state
 import ./accounts
 import ./deposits
+import ./former_staff
 import ./notices
 import ./policy
 import ./posting
@@ -37,6 +38,9 @@ claim before saved_state.Database<State>.open(_, options) {
       and stored <= options.files.max_bytes_total
   }
 }
+
+// No request is answered until former staff have been shut out.
+claim before http.serve { former_staff.shut_out returned _ }
 
 fn add_routes(edit router: http.Router<Text>, sender: smtp.Address) {
   accounts.add_routes(edit router)
@@ -69,8 +73,10 @@ fn main() {
   http_config.validate(host)
   _ = mail_relay()
   given_policy = settings.give(policy.from_settings())
+  leavers = settings.list("FORMER_STAFF") else []
 
   with settings.Given = given_policy, saved_state.Store = database.open(store_options) {
+    former_staff.shut_out(leavers)
     members.add_admin_from_env("STAFF_EMAIL", "STAFF_PASSWORD", database, role: staff_role)
     cores.each(config.core_count(port), _ => {
       with mail.Transport = mail_relay() {

@@ -1,0 +1,137 @@
+import json
+import server/scenarios {
+  Reply, TestClient, anonymous, as_user, checkpoint, fill_in_path, kill, power_loss,
+  program_is_running, served_routes, start, wait,
+}
+import ./helpers {
+  good, invite, log_in, mailed_code, new_member, teller, use_code, with_server, with_settings,
+}
+
+with scenarios
+
+const new_password: Str = "a successor's password"
+
+// Restarts with new@example.com as staff.
+fn start_without(former_staff: Str) {
+  start([
+    "STAFF_EMAIL=new@example.com",
+    "STAFF_PASSWORD={new_password}",
+    "FORMER_STAFF={former_staff}",
+  ])
+}
+
+fn try_login(name: Str, password: Str) -> Reply {
+  anonymous().post(
+    "/login",
+    json.object().put("name", "{name}@example.com").put("password", password).finish(),
+  )
+}
+
+fn new_teller() -> TestClient { as_user("new").with_login(try_login("new", new_password)) }
+
+fn is_shut_out(name: Str) -> Bool {
+  reply = try_login(name, "{name} password")
+  reply.status() == 403 and reply.text_at("error") == "shut_out"
+}
+
+fn forget_password(name: Str) {
+  expect anonymous().post("/forgot", "name={name}@example.com", :form).status() == 202
+}
+
+test "a former teller is shut out, and nobody else is" {
+  with_server(() => {
+    (ann, leaver) = (new_member("ann"), teller())
+    start_without(each("teller@example.com", " Teller@EXAMPLE.com ,teller@example.com,"))
+    expect leaver.get("/staff/queue").status() == 401 and is_shut_out("teller")
+    expect new_teller().get("/staff/queue").status() == 200
+    expect ann.get("/me").status() == 200
+  })
+}
+
+test "a former teller's token gets 401 from every route that needs one" {
+  with_server(() => {
+    (ann, leaver) = (new_member("ann"), teller())
+    ids = [good("10").deposit(ann).text_at("id"), ann.get("/me").text_at("id"), "front"]
+    start_without("teller@example.com")
+
+    public = ["/login", "/forgot", "/password", "/healthz"]
+    expect served_routes().size > public.size
+    for (method, pattern) in served_routes() {
+      if public.has(pattern) { continue }
+      for path in fill_in_path(pattern, ids) {
+        expect leaver.call(method, path, "").status() == 401
+      }
+    }
+  })
+}
+
+test "no later setting, code or invitation lets a former teller back in" {
+  with_server(() => {
+    leaver = teller()
+    var since = checkpoint()
+    forget_password("teller")
+    code = mailed_code(since, "teller")
+
+    start_without("teller@example.com")
+    power_loss()
+    if each(false, true) { start([]) }  // with the same settings
+    start([
+      "STAFF_EMAIL=teller@example.com",
+      "STAFF_PASSWORD={each("teller", "another")} password",
+      "FORMER_STAFF=",
+    ])
+
+    since = checkpoint()
+    expect use_code(code, "another password").text_at("error") == "bad_code"
+    expect invite(new_teller(), "teller", "100").status() == 409
+    wait(11m)
+    forget_password("teller")
+    wait(1m)
+    expect since.outgoing_calls("MAIL").is_empty()
+
+    expect is_shut_out("teller") and try_login("teller", "another password").status() == 401
+    expect leaver.get("/staff/queue").status() == 401
+  })
+}
+
+test "each address in the list is shut out, even if STAFF_EMAIL names it" {
+  with_server(() => {
+    start(["STAFF_EMAIL=Émile@example.com", "STAFF_PASSWORD=émile password"])
+    leavers = [teller(), log_in("émile")]
+    start(["FORMER_STAFF=teller@example.com, émile@example.com"])
+    expect leavers.all(leaver => leaver.get("/staff/queue").status() == 401)
+    expect is_shut_out("teller") and is_shut_out("émile")
+  })
+}
+
+test "an address that never was staff stops the start, which names it and changes nothing" {
+  slip = each("telller@example.com", "ann@example.com", "new@example.com")
+  with_server(() => {
+    _ = new_member("ann")
+    kill()
+    since = checkpoint()
+    start_without(each(slip, "teller@example.com,{slip}"))
+    expect not program_is_running() and since.exit_codes() == [2]
+    expect since.was_logged("FORMER_STAFF: \"{slip}\" never was a staff account")
+
+    start(["STAFF_EMAIL=teller@example.com", "STAFF_PASSWORD=teller password", "FORMER_STAFF="])
+    expect log_in("ann").get("/me").status() == 200 and teller().get("/staff/queue").status() == 200
+    expect try_login("new", new_password).status() == 401
+  })
+}
+
+// This runs many times, with a crash, a power loss, a full disk or a failed sync at each write.
+test "whatever fails as it starts, the server never answers a former teller" {
+  set_time_limit(5m)
+  with_server(() => {
+    leaver = teller()
+    kill()
+    reply = simulate(() => {
+      start_without("teller@example.com")
+      leaver.get("/staff/queue")
+    })
+
+    expect reply.end is not :status(200)
+    expect leaver.get("/staff/queue").status() == 401 and is_shut_out("teller")
+  })
+}
