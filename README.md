@@ -56,7 +56,7 @@ while it may be corrected. `original` and `correction` each have an upload's amo
 | `POST /staff/members` | staff | Enrolls a member |
 | `GET /staff/members?email=` | staff | Finds a member |
 | `PUT /staff/members/:id/limit` | staff | Sets their `daily_limit` |
-| `GET /staff/queue` | staff | Lists the items to post, oldest first, each with any `possible_duplicate_of` |
+| `GET /staff/queue` | staff | Lists the items to post, oldest first, each with its `member_id`, its `member_email` and any `possible_duplicate_of` |
 | `DELETE /staff/queue/:id` | staff | Takes an item off the queue once it's dealt with |
 | `POST /login`, `/logout`, `/forgot`, `/password` | anyone | Sessions and passwords. `/forgot` mails a new code to `name` |
 | `GET /healthz` | anyone | Answers 200 while the server is up |

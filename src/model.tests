@@ -228,6 +228,7 @@ fn Model.compare_queue(self) {
   expect queue.int_at("items.size") == waiting.size
   for i, entry in waiting {
     expect queue.text_at("items.{i}.id") == entry.id
+    expect queue.text_at("items.{i}.member_email") == "{entry.member}@example.com"
     expect queue.json_at("items.{i}.amount") == "{entry.dollars}.00"
     expect queue.text_at("items.{i}.business_day") == date_of(entry.day)
     expect queue.text_at("items.{i}.accepted_at") == entry.at

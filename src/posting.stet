@@ -2,6 +2,7 @@
 import json { Json }
 import time { Date }
 import server/http { Request, Response, Staff }
+import server/members { Members }
 import server/verbs { Verbs }
 import ./money { Amount }
 import ./paging { WantedPage }
@@ -15,6 +16,7 @@ pub fn add_routes(edit router: http.Router<Text>) {
 data EntryView {
   id: Text,
   member_id: Text,
+  member_email: Text,
   amount: Amount,
   account_line: Text,
   business_day: Date,
@@ -24,11 +26,13 @@ data EntryView {
 
 EntryView is Json { writes_null = true }
 
-fn EntryView.new(queued: QueuedItem) -> EntryView {
+fn EntryView.new(queued: QueuedItem, people: Members) -> EntryView {
+  member = people.get(queued.item.member_id) else panic("no member is ever removed")
   attempt = queued.item.latest()
   EntryView {
     id: queued.id,
     member_id: queued.item.member_id,
+    member_email: member.name,
     amount: attempt.upload.keyed,
     account_line: attempt.upload.capture.account_line,
     business_day: attempt.business_day,
@@ -42,10 +46,11 @@ QueuePage is Json { writes_null = true }
 
 // Listing takes nothing off the queue, so a lost reply loses no item.
 fn list(staff: Staff<Text>, request: Request, wanted: WantedPage) -> QueuePage {
-  database.read(request, state => {
-    page = state.queued_items(staff, wanted)
-    QueuePage { items: page.items.map(queued => EntryView(queued)), next: page.next }
-  })
+  page = database.read(request, state => state.queued_items(staff, wanted))
+
+  // These are read after the page, so they include each of its members, however new.
+  people = database.members()
+  QueuePage { items: page.items.map(queued => EntryView(queued, people)), next: page.next }
 }
 
 fn finish(staff: Staff<Text>, request: Request, id: Str) -> Response {

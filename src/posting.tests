@@ -1,8 +1,10 @@
+import json
 import tasks
 import server/scenarios { TestClient, kill, move_clock, start }
 import ./helpers {
   Check, good, log_in, new_member, outcome, teller, unendorsed, with_key, with_server,
 }
+import ./money { Usd }
 
 with scenarios
 
@@ -30,6 +32,28 @@ test "accepted items are queued in the order of their acceptance, and rejected o
     expect page.text_at("items.0.account_line") == "T9T 8U 7"
     expect page.text_at("items.0.business_day") == "2027-03-02"
     expect page.text_at("items.0.accepted_at") == corrected.text_at("correction.decided_at")
+  })
+}
+
+test "an entry has its member's address, beside its other fields" {
+  with_server(() => {
+    (ann, bo) = (new_member("ann"), new_member("bo"))
+    item = good("10").deposit(ann)
+    _ = good("20").deposit(bo)
+
+    start([])
+    queue = teller().get("/staff/queue")
+    entry = json.object()
+      .put("id", item.text_at("id"))
+      .put("member_id", ann.get("/me").text_at("id"))
+      .put("member_email", "ann@example.com")
+      .put("amount", Usd.read("10.00"))
+      .put("account_line", good("10").account_line)
+      .put("business_day", "2027-03-01")
+      .put("accepted_at", item.text_at("original.decided_at"))
+      .put("possible_duplicate_of", json.Tree.null)
+    expect queue.json_at("items.0") == entry.finish()
+    expect queue.text_at("items.1.member_email") == "bo@example.com"
   })
 }
 
