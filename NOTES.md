@@ -31,7 +31,8 @@ None.
   corrected like any other rejected item.
 - The cap, `DAILY_ITEMS`, counts accepted and rejected items, by the business day of their first
   upload. Past it, a deposit gets 429 `too_many_items`, makes no item, sends no mail, keeps no image
-  and doesn't use up its key. An unreadable form or a reused key gets its own answer first.
+  and doesn't use up its key. An unreadable form or a reused key gets its own answer first. The
+  429's `Retry-After` is the time until that business day ends, but at most a day.
 - Corrections, resends and refused uploads don't count toward the cap, and it never refuses a
   correction or a resend.
 - A deposit after the cutoff, or on a weekend or a holiday, counts toward the next business day. A

@@ -1,6 +1,6 @@
 // Which business day a deposit counts toward.
 import time { Date, TimeOfDay }
-import zone { Zone }
+import zone { LocalTime, Zone }
 
 // Business days are Monday to Friday in `zone`, apart from the holidays. With a `cutoff`, each ends
 // at that local time instead of at midnight.
@@ -20,6 +20,14 @@ pub fn Calendar.business_day(self, now: Moment) -> Date {
   var date = if is_past_cutoff { day_after(local.date) } else { local.date }
   while @is_closed_on(date) { date = day_after(date) }
   date
+}
+
+// When a business day is over. If a change of the clocks leaves two choices, this is the later.
+pub fn Calendar.end_of(self, day: Date) -> Moment {
+  cutoff = @cutoff else return @zone.start_of_day(day_after(day))
+  match @zone.to_moment(LocalTime { date: day, time: cutoff }) {
+    :unique(end) | :ambiguous(_, end) | :skipped(_, end) => end
+  }
 }
 
 // Whether this is a business day that hasn't ended by `now`.

@@ -46,3 +46,10 @@ test "a later deposit never counts toward an earlier day, or a closed one" (
   expect date.weekday() <= 5 and not calendar.holidays.has(date)
   expect date <= calendar.business_day(now + Duration.from_seconds(gap))
 }
+
+test "a business day ends just when the next one begins" (seconds: u32) {
+  calendar = each(new_york(), Calendar { ..new_york(), cutoff: none })
+  day = calendar.business_day(Moment.from_seconds(seconds))
+  end = calendar.end_of(day)
+  expect calendar.business_day(end - 1ms) == day and calendar.business_day(end) > day
+}

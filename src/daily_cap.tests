@@ -113,6 +113,18 @@ test "a weekend shares Monday's cap, and a correction leaves its item on the day
   })
 }
 
+test "an app that waits as long as Retry-After says is let in, and one that waits less isn't" {
+  with_settings(["DAILY_ITEMS=1", "CUTOFF=17:00"], () => {
+    ann = new_member("ann")
+    _ = good("10").deposit(ann)
+    seconds = good("20").deposit(ann).header("retry-after").to_int() else panic("it's a number")
+    move_clock(Duration.from_seconds(seconds - 2))
+    expect is_capped(good("20").deposit(ann))
+    move_clock(2s)
+    expect outcome(good("20").deposit(ann)) == "accepted"
+  })
+}
+
 test "a new cap counts the day's earlier items, and a lower one stops no correction" {
   with_settings(["DAILY_ITEMS=2"], () => {
     ann = new_member("ann")

@@ -80,7 +80,13 @@ fn deposit(
     if state.find_repeat(tx, upload, none) is some((id, item)) { return ItemView(id, item, tx.now) }
 
     (id, day, given) = (tx.new_id(), policy.business_day(tx.now), policy.current())
-    item = state.deposit(tx, id, upload, day, given.correction_window, given.daily_items)
+    item = state.deposit(tx, id, upload, day, given.correction_window, given.daily_items) catch e {
+      if e.status != 429 { fail e }
+
+      // The library would otherwise tell the app to send its images again in a second.
+      fail error.with_retry_after(e, given.calendar.end_of(day) - tx.now)
+    }
+
     ItemView(id, item, tx.now)
   }))
 }
