@@ -2,7 +2,10 @@
 
 ## Open questions
 
-None.
+- **What of the members whom a former teller enrolled?** `FORMER_STAFF` shuts out staff accounts only.
+  A teller who enrolled an address of their own before leaving keeps that member account, and can
+  deposit with it, though it sees nobody else's items. Staff can set its limit to 0, but no route
+  lists members or closes their accounts.
 
 ## What must always hold
 

@@ -12,7 +12,7 @@ the member at each decision. It keeps its data and the images in one folder.
 
 | Setting | Meaning | Default |
 |-|-|-|
-| `SMTP` | The mail relay's HOST:PORT, or `log` to print mail while you try it | needed |
+| `SMTP` | The mail relay's HOST:PORT, or `log` to print mail while you try it. The relay must offer TLS, from the start on port 465, or by STARTTLS on any other | needed |
 | `SMTP_LOGIN` | user:password@HOST, if the relay needs a login | none |
 | `MAIL_FROM` | The address that mail comes from | needed |
 | `STAFF_EMAIL`, `STAFF_PASSWORD` | Adds a staff account at startup, once for each address | none |
@@ -24,6 +24,10 @@ the member at each decision. It keeps its data and the images in one folder.
 | `HOLIDAYS` | Dates that aren't business days, such as `2027-07-05,2027-09-06` | none |
 | `HOST`, `PORT`, `DATA` | Where it listens, and its folder | `127.0.0.1`, `8080`, `data` |
 | `STET_BEHIND_PROXY` | Set it to `https` behind a proxy that adds TLS. Otherwise all callers count as one, and anyone can use up everyone's requests for a new password | none |
+
+Items and images are kept for good, so watch the disk and the memory: when either is full, everyone's
+uploads get 507. An item takes about 1.3 KB of memory, and up to 40 MiB of disk with its correction.
+A backup from before someone was shut out would let them back in, so keep them in `FORMER_STAFF`.
 
 Staff log in and enroll a member. Each login's reply has a `token`, which is `$STAFF` or `$ANN` here.
 
@@ -42,6 +46,10 @@ The member is mailed a `$CODE`, chooses a password with it, and deposits a check
 The reply is the item. Its `status` is `accepted` or `rejected`, and `correctable_until` is a time
 while it may be corrected. `original` and `correction` each have an upload's amounts and its
 `reasons`, whose codes are `missing_endorsement`, `amount_mismatch` and `over_daily_limit`.
+
+**The capture record is trusted.** The service doesn't read the images, and nothing signs the record.
+So a member who bypasses the app can forge it, and have a check accepted with any amount within their
+limit, endorsed or not. The images are kept for staff to look at.
 
 ## Routes
 
@@ -80,6 +88,7 @@ trust the capture record, the machine's clock and the time zone's data.
   ended by then, going by the zone, the cutoff and the holidays.
 - Each member's total for a business day is the sum of the items accepted for that day, and nothing
   is accepted that would take it past their limit at that time. Only staff set a limit.
+- No item is made that would give its member more than `DAILY_ITEMS` new ones for that business day.
 - An item is queued when it's accepted and at no other time, under its time of acceptance, and only
   staff take it off.
 
@@ -87,9 +96,10 @@ These are about changes, so they say nothing of rows that an earlier version sav
 
 **Proved of the functions that today's routes call.** That a handler passes them the right request,
 and sends back what they return, is only tested.
-- An enrolled member's upload is accepted whenever it's good and fits their limit. Their first
-  correction of a rejected item is taken whenever it's in time, and a refused one changes nothing.
-  The item that they get back is the one that was saved.
+- An enrolled member's upload makes an item whenever they're below the day's cap, and is accepted
+  whenever it's also good and fits their limit. Their first correction of a rejected item is taken
+  whenever it's in time, however many items they have. A refused deposit or correction changes no
+  item or total. The item that they get back is the one that was saved.
 - A member is shown their own limit, and their own total for the day that's asked about.
 - The queue lists only items that are waiting, each as it was saved. That it leaves none out, and
   keeps them in order, is only tested.
@@ -101,12 +111,17 @@ and sends back what they return, is only tested.
   takes or how a new id is made.
 - A member's list has only their own items. That its order and pages give nothing away is only tested.
 
+**Proved of startup:** the store is opened with no quota on the number or the size of images. No
+request is answered until the step that shuts out former staff has succeeded. That this step finds
+the right accounts and keeps them out is only tested, though the program doesn't compile if any code
+enables an account again.
+
 **Checked at each change, and not proved:** a change that decides leaves mail waiting for that member.
 The mail is added to every such change, whichever route made it. A try at sending it is proved to
 count as done only if the relay took it. That there's one for each decision, what it says and that
 it's retried are only tested.
 
 **Only tested:** reading the form, its key and the settings, signing in, keeping and sending images,
-marking duplicates, and what replies say. The tests include crashes, power losses and requests that
+marking duplicates, finding the queue's addresses, and what replies say. The tests include crashes, power losses and requests that
 race. They compare the server with a plain model, and check that no reply to another member or a
 guest shows a member's deposit, rejection, correction or change of limit.
