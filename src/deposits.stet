@@ -38,7 +38,9 @@ fn list(caller: SignedIn<Text>, request: Request, wanted: WantedPage) -> ItemPag
 
 fn show(viewer: MaybeStaff<Text>, request: Request, id: Str) -> ItemView {
   now = Clock.now()
-  database.read(request, state => ItemView(id, state.visible_item(viewer, id), now))
+  item = database.read(request, state => state.visible_item(viewer, id))
+  if viewer.staff is none { return ItemView(id, item, now) }
+  ItemView.for_staff(id, item, now, database.members())
 }
 
 type ImageName = front | back | corrected_front | corrected_back

@@ -1,4 +1,4 @@
-// A deposit item: one check, with what was uploaded for it and what was decided.
+// A deposit item: one check, with what was uploaded for it, what was decided and what became of it.
 import time { Date }
 import server/attachments
 import ./decision { Capture, KeyedAmount, Reason }
@@ -36,6 +36,11 @@ pub data Attempt { upload: Upload, decided_at: Moment, business_day: Date, reaso
 
 pub fn Attempt.is_accepted(self) -> Bool { @reasons.is_empty() }
 
+// Which teller did something to an item, and when.
+pub data Stamp { teller_id: Text, at: Moment }
+
+pub data Posting { stamp: Stamp }
+
 // `correction_window` is saved with the item, so that a change of setting can't move a deadline
 // that the member has been told.
 pub data Item {
@@ -43,6 +48,7 @@ pub data Item {
   original: Attempt,
   correction_window: Duration,
   correction: Attempt? = none,
+  posted: Posting? = none,
 }
 
 // The attempt whose decision stands.
@@ -59,6 +65,8 @@ pub fn Item.is_accepted(self) -> Bool {
 
   @latest().is_accepted()
 }
+
+pub fn Item.is_waiting(self) -> Bool { @is_accepted() and @posted is none }
 
 // What the item adds to its member's total for its business day.
 pub fn Item.accepted_amount(self) -> Amount {

@@ -1,8 +1,9 @@
 // An item as the API shows it.
 import json { Json }
 import time { Date }
+import server/members { Members }
 import ./decision { Capture, Reason }
-import ./item { Attempt, Item }
+import ./item { Attempt, Item, Stamp }
 import ./money { Amount }
 
 pub type Status = accepted | rejected
@@ -17,6 +18,9 @@ pub data AttemptView {
   reasons: List<ReasonView>,
 }
 
+pub data PostingView { at: Moment, by: Text? }
+pub PostingView is Json { writes_null = true }
+
 // `correctable_until` is none unless the item may be corrected now.
 pub data ItemView {
   id: Text,
@@ -24,10 +28,12 @@ pub data ItemView {
   correctable_until: Moment?,
   original: AttemptView,
   correction: AttemptView?,
+  posted: PostingView?,
 }
 
 pub ItemView is Json { writes_null = true }
 
+// The item as its member sees it, which names no teller.
 pub fn ItemView.new(id: Str, item: Item, now: Moment) -> ItemView {
   ItemView {
     id,
@@ -35,7 +41,20 @@ pub fn ItemView.new(id: Str, item: Item, now: Moment) -> ItemView {
     correctable_until: if item.correction_refusal(now) is none { item.window_ends() } else { none },
     original: AttemptView(item.original),
     correction: item.correction.map(attempt => AttemptView(attempt)),
+    posted: item.posted.map(posting => PostingView { at: posting.stamp.at, by: none }),
   }
+}
+
+// Read `people` after the item, so that they include its tellers, however new.
+pub fn ItemView.for_staff(id: Str, item: Item, now: Moment, people: Members) -> ItemView {
+  var view = ItemView(id, item, now)
+  if edit view.posted is some(posted) { posted.by = teller_address(item.posted?.stamp, people) }
+  view
+}
+
+fn teller_address(stamp: Stamp?, people: Members) -> Text? {
+  teller = people.get(try stamp?.teller_id) else panic("no account is ever removed")
+  teller.name
 }
 
 fn AttemptView.new(attempt: Attempt) -> AttemptView {

@@ -220,6 +220,9 @@ fn Model.compare_member(self, member: Member) {
     expect (listed.text_at("items.{i}.status") == "accepted") == item.is_accepted
     expect (listed.json_at("items.{i}.correction") != "null") == item.is_corrected
     expect (listed.json_at("items.{i}.correctable_until") != "null") == (@refusal(item) is none)
+
+    acceptance = @accepted.first_where(it => it.id == item.id)
+    expect (listed.json_at("items.{i}.posted") != "null") == (acceptance?.is_posted == true)
   }
 }
 

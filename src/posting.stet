@@ -10,7 +10,7 @@ import ./state { QueuedItem, database }
 
 pub fn add_routes(edit router: http.Router<Text>) {
   router.read("GET /staff/queue", list)
-  router.write("DELETE /staff/queue/:id", finish)
+  router.write("DELETE /staff/queue/:id", post)
 }
 
 data EntryView {
@@ -53,9 +53,9 @@ fn list(staff: Staff<Text>, request: Request, wanted: WantedPage) -> QueuePage {
   QueuePage { items: page.items.map(queued => EntryView(queued, people)), next: page.next }
 }
 
-fn finish(staff: Staff<Text>, request: Request, id: Str) -> Response {
-  database.write(request, staff, (state, _) => {
-    state.take_off_queue(id)
+fn post(staff: Staff<Text>, request: Request, id: Str) -> Response {
+  database.write(request, staff, (state, tx) => {
+    state.post(tx, id)
     http.empty(204)
   })
 }

@@ -1,6 +1,6 @@
 import json
 import tasks
-import server/scenarios { TestClient, kill, move_clock, start }
+import server/scenarios { TestClient, checkpoint, kill, move_clock, start, wait }
 import ./helpers {
   Check, good, log_in, new_member, outcome, teller, unendorsed, with_key, with_server,
 }
@@ -73,6 +73,32 @@ test "an item leaves the queue once, and doesn't come back or free any of the li
     expect outcome(good("10").deposit(ann)) == "accepted"
     expect queued_ids(staff).is_empty()
     expect outcome(good("1").deposit(log_in("ann"))) == "rejected over_daily_limit"
+  })
+}
+
+test "a posting is recorded and isn't mailed, and only staff are shown its teller" {
+  with_server(() => {
+    (ann, staff) = (with_key(new_member("ann"), "k"), teller())
+    item = good("10").deposit(ann)
+    id = item.text_at("id")
+    expect item.json_at("posted") == "null"
+
+    wait(1h)
+    since = checkpoint()
+    expect staff.delete("/staff/queue/{id}").status() == 204
+    wait(1m)
+    expect since.outgoing_calls("MAIL").is_empty()
+
+    start([])
+    shown = staff.get("/deposits/{id}")
+    at = shown.text_at("posted.at")
+    expect at.starts_with("2027-03-01T10:00:") and outcome(shown) == "accepted"
+    expect shown.json_at("posted") == "\{\"at\":\"{at}\",\"by\":\"teller@example.com\"}"
+
+    unsigned = "\{\"at\":\"{at}\",\"by\":null}"
+    expect ann.get("/deposits/{id}").json_at("posted") == unsigned
+    expect ann.get("/deposits").json_at("items.0.posted") == unsigned
+    expect good("10").deposit(ann).json_at("posted") == unsigned
   })
 }
 

@@ -1,6 +1,6 @@
 // The stored data, and the rules that every change to it has to follow. The tables are private:
-// intake.stet changes them, and access.stet says who may see what.
-part access, intake
+// intake.stet and handling.stet change them, and access.stet says who may see what.
+part access, handling, intake
 
 import error
 import json { Json }
@@ -10,7 +10,7 @@ import server/jobs { Queue }
 import server/saved_state { Tx }
 import server/store
 import ./decision
-import ./item { Attempt, Item, Refusal, Upload }
+import ./item { Attempt, Item, Posting, Refusal, Stamp, Upload }
 import ./money { Amount }
 import ./paging { WantedPage }
 import ./policy
@@ -89,7 +89,7 @@ pub State is saved_state.Stored {
   // Routes don't add mail themselves, so none can decide without it.
   fn add_to_change(before: State, edit after: State, edit tx: Tx) {
     _ = after.items.all_changes(before.items, (id, was, now) => {
-      if was != now and now is some(item) {
+      if not keeps_decisions(was, now) and now is some(item) {
         notice = Notice { item_id: id, is_correction: item.correction is not none }
         Notices {}.add(edit tx, item.member_id, notice)
       }
@@ -108,15 +108,15 @@ pub State is saved_state.Stored {
     proved require kept_staff_set_limits
 
     only_own_items = items.all_changes(before.items, (_, was, now) => {
-      was == now or now?.member_id == tx.user_id
+      keeps_decisions(was, now) or now?.member_id == tx.user_id
     })
 
     kept_only_own_items =
-      tx.keeps_rule("only its member saves an item, and nobody removes one", only_own_items)
+      tx.keeps_rule("only its member uploads an item, and nobody removes one", only_own_items)
     proved require kept_only_own_items
 
     only_good_items = items.all_changes(before.items, (_, was, now) => {
-      was == now
+      keeps_decisions(was, now)
         or (now is some(item) and (not item.is_accepted() or is_good(item.latest().upload)))
     })
 
@@ -124,25 +124,30 @@ pub State is saved_state.Stored {
       tx.keeps_rule("an accepted item is endorsed, and its amounts match", only_good_items)
     proved require kept_only_good_items
 
-    accepted_is_final = items.all_old_rows(before.items, item => not item.is_accepted())
-    kept_accepted_is_final = tx.keeps_rule("an accepted item never changes", accepted_is_final)
+    accepted_is_final = items.all_changes(before.items, (_, was, now) => {
+      keeps_decisions(was, now) or not is_accepted(was)
+    })
+
+    kept_accepted_is_final =
+      tx.keeps_rule("an accepted item's uploads and decisions never change", accepted_is_final)
     proved require kept_accepted_is_final
 
     corrected_once = items.all_changes(before.items, (_, was, now) => match (was, now) {
       (none, some(item)) => item.correction is none and item.original.decided_at == tx.now
       (some(old_item), some(item)) =>
-        old_item == item or is_timely_correction(old_item, item, tx.now)
+        keeps_decisions(was, now) or is_timely_correction(old_item, item, tx.now)
       else => true
     })
 
-    kept_corrected_once =
-      tx.keeps_rule("an item changes only by one correction, within its window", corrected_once)
+    kept_corrected_once = tx.keeps_rule(
+      "an item is decided again only by one correction, within its window",
+      corrected_once,
+    )
     proved require kept_corrected_once
 
-    // By the rule above, each change to an item is a decision. A route that could choose its time
-    // or its day could spend another day's limit.
+    // A route that could choose a decision's time or its day could spend another day's limit.
     dated_now = items.all_changes(before.items, (_, was, now) => {
-      was == now or (now is some(item) and is_dated(item.latest(), tx.now))
+      keeps_decisions(was, now) or (now is some(item) and is_dated(item.latest(), tx.now))
     })
 
     kept_dated_now =
@@ -188,7 +193,8 @@ pub State is saved_state.Stored {
 
     // The rules so far would let a route reject anything, for any reason.
     fairly_rejected = items.all_changes(before.items, (_, was, now) => {
-      was == now or (now is some(item) and (item.is_accepted() or after.has_true_reasons(item)))
+      keeps_decisions(was, now)
+        or (now is some(item) and (item.is_accepted() or after.has_true_reasons(item)))
     })
 
     kept_fairly_rejected =
@@ -229,9 +235,33 @@ pub State is saved_state.Stored {
       tx.keeps_rule("a duplicate is marked only when it's accepted, and stays so", marked_once)
     proved require kept_marked_once
 
+    posted_once = items.all_changes(before.items, (_, was, now) => {
+      was?.posted == now?.posted
+        or (is_waiting(was) and now?.posted is some(posting) and is_by_caller(posting.stamp, tx))
+    })
+
+    kept_posted_once =
+      tx.keeps_rule("only staff post an item, once, and under their own stamp", posted_once)
+    proved require kept_posted_once
+
+    handled_leave_queue = items.all_changes(before.items, (id, was, now) => {
+      was == now or not is_accepted(now) or is_waiting(now) or not queue.has(id)
+    })
+
+    waiting_stay_queued = queue.all_changes(before.queue, (id, was, now) => {
+      was == now or now is not none or not is_waiting(items.get(id))
+    })
+
+    kept_queue_follows = tx.keeps_rule(
+      "an item leaves the queue just when it stops waiting",
+      handled_leave_queue and waiting_stay_queued,
+    )
+    proved require kept_queue_follows
+
     // A proof can't see into the queue of jobs, so this one is only checked.
     mail_is_waiting = items.all_changes(before.items, (_, was, now) => {
-      was == now or (now is some(item) and Notices {}.count_for(tx, item.member_id) > 0)
+      keeps_decisions(was, now)
+        or (now is some(item) and Notices {}.count_for(tx, item.member_id) > 0)
     })
 
     tx.guard_rule("a decision is saved with its mail", mail_is_waiting)
@@ -239,6 +269,20 @@ pub State is saved_state.Stored {
 }
 
 fn is_accepted(row: Item?) -> Bool { row is some(item) and item.is_accepted() }
+
+fn is_waiting(row: Item?) -> Bool { row is some(item) and item.is_waiting() }
+
+// Whether a change to a row leaves all of it alone but what staff record.
+fn keeps_decisions(was: Item?, now: Item?) -> Bool {
+  match (was, now) {
+    (some(before), some(after)) => after == Item { ..before, posted: after.posted }
+    else => was == now
+  }
+}
+
+fn is_by_caller(stamp: Stamp, tx: Tx) -> Bool {
+  tx.role >= staff_role and stamp.teller_id == tx.user_id and stamp.at == tx.now
+}
 
 // These three are written apart from the code that decides, so that a slip there breaks a rule.
 fn is_good(upload: Upload) -> Bool {
@@ -270,9 +314,4 @@ pub fn State.is_enrolled(self, member_id: Str) -> Bool { @accounts.has(member_id
 
 pub fn State.set_daily_limit(edit self, member_id: Str, daily_limit: Amount) {
   @accounts.put(member_id, Account { daily_limit })
-}
-
-pub fn State.take_off_queue(edit self, id: Str) {
-  if not @queue.has(id) { fail error.not_found() }
-  @queue.remove(id)
 }

@@ -74,8 +74,8 @@ fn broken_by_ann(make_edit: fn(edit State)) -> Text? {
   broken_rule(ann_at_noon(), as_member("ann"), make_edit)
 }
 
-test "only its member saves an item, and nobody removes one" {
-  rule = "only its member saves an item, and nobody removes one"
+test "only its member uploads an item, and nobody removes one" {
+  rule = "only its member uploads an item, and nobody removes one"
   expect broken_by_ann(state => state.force_accept(upload_of(1))) is none
   expect broken_by_ann(state => state.items.remove("bad")) == rule
   expect broken_rule(ann_at_noon(), as_member("bo"), state => state.force_accept(upload_of(1)))
@@ -105,12 +105,13 @@ fn State.force_correct(edit self, id: Str, keyed: KeyedAmount = 500, now: Moment
   expect @items.update(id, item => { item.correction = attempt })
 }
 
-test "an accepted item never changes" {
-  expect broken_by_ann(it => it.force_correct("good")) == "an accepted item never changes"
+test "an accepted item's uploads and decisions never change" {
+  expect broken_by_ann(it => it.force_correct("good"))
+    == "an accepted item's uploads and decisions never change"
 }
 
-test "an item changes only by one correction, within its window" {
-  rule = "an item changes only by one correction, within its window"
+test "an item is decided again only by one correction, within its window" {
+  rule = "an item is decided again only by one correction, within its window"
   var state = ann_at_noon()
   (in_time, late) = (noon + 1h - 1ms, noon + 1h)
   expect broken_rule(state, as_member("ann", in_time), it => it.force_correct("bad", now: in_time))
@@ -212,10 +213,10 @@ test "an item is queued when it's accepted" {
 test "an item is queued at no other time, and only staff take it off" {
   rule = "an item is queued at no other time, and only staff take it off"
   var state = ann_at_noon()
-  expect broken_rule(state, as_staff(), it => it.queue.remove("good")) is none
+  expect broken_rule(state, as_staff(), it => it.post(as_staff(), "good")) is none
   expect broken_by_ann(it => it.queue.remove("good")) == rule
 
-  state.take_off_queue("good")
+  state.post(as_staff(), "good")
   id = each("good", "bad", "unknown")
   expect broken_rule(state, as_staff(), it => it.queue.put(id, noon)) == rule
 }
@@ -234,6 +235,48 @@ test "a duplicate is marked only when it's accepted, and stays so" {
   state.force_accept(upload_of(60))
   expect state.duplicates.has("new")
   expect broken_rule(state, as_staff(), it => it.duplicates.remove("new")) == rule
+}
+
+const tellers_stamp: Stamp = Stamp { teller_id: "teller", at: noon }
+
+// Saves a posting, without asking whether the item may have one.
+fn State.force_post(edit self, id: Str, stamp: Stamp = tellers_stamp) {
+  expect @items.update(id, item => { item.posted = Posting { stamp } })
+  @queue.remove(id)
+}
+
+fn broken_by_staff(make_edit: fn(edit State)) -> Text? {
+  broken_rule(ann_at_noon(), as_staff(), make_edit)
+}
+
+test "only staff post an item, once, and under their own stamp" {
+  rule = "only staff post an item, once, and under their own stamp"
+  expect broken_by_staff(it => it.force_post("good")) is none
+  expect broken_by_staff(it => it.force_post("bad")) == rule
+  forged =
+    each(Stamp { ..tellers_stamp, teller_id: "other" }, Stamp { ..tellers_stamp, at: noon + 1ms })
+  expect broken_by_staff(it => it.force_post("good", forged)) == rule
+  expect broken_by_ann(it => {
+    expect it.items.update("good", item => {
+      item.posted = Posting { stamp: Stamp { teller_id: "ann", at: noon } }
+    })
+  }) == rule
+
+  var state = ann_at_noon()
+  state.force_post("good", forged)
+  expect broken_rule(state, as_staff(), it => it.force_post("good")) == rule
+  expect broken_rule(state, as_staff(), it => {
+    expect it.items.update("good", item => { item.posted = none })
+  }) == rule
+}
+
+test "an item leaves the queue just when it stops waiting" {
+  rule = "an item leaves the queue just when it stops waiting"
+  expect broken_by_staff(it => it.queue.remove("good")) == rule
+  expect broken_by_staff(it => {
+    it.force_post("good")
+    it.queue.put("good", noon)
+  }) == rule
 }
 
 test "an item that was accepted before marks were saved is still found by its time" {
