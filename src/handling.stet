@@ -11,3 +11,17 @@ pub fn State.post(edit self, tx: Tx, id: Str) {
   @items.put(id, item)
   @queue.remove(id)
 }
+
+// The ids of the items that an earlier release took off the queue, and that don't say so yet.
+pub fn State.unmarked_postings(self) -> List<Text> {
+  seem_to_wait = @items.all_by(it => it.standing).under(Int(Standing.waiting)).keys()
+  seem_to_wait.filter(id => not @queue.has(id))
+}
+
+pub fn State.mark_earlier_posting(edit self, id: Str) {
+  var item = @items.get(id) else panic("no item is ever removed")
+  if @queue.has(id) or not item.is_waiting() { panic("it's one of `unmarked_postings`") }
+
+  item.posted = Posting { stamp: none }
+  @items.put(id, item)
+}

@@ -39,7 +39,8 @@ pub fn Attempt.is_accepted(self) -> Bool { @reasons.is_empty() }
 // Which teller did something to an item, and when.
 pub data Stamp { teller_id: Text, at: Moment }
 
-pub data Posting { stamp: Stamp }
+// `stamp` is none if an earlier release took the item off the queue.
+pub data Posting { stamp: Stamp? }
 
 // `correction_window` is saved with the item, so that a change of setting can't move a deadline
 // that the member has been told.
@@ -66,7 +67,16 @@ pub fn Item.is_accepted(self) -> Bool {
   @latest().is_accepted()
 }
 
-pub fn Item.is_waiting(self) -> Bool { @is_accepted() and @posted is none }
+// What has become of an item that was accepted.
+pub type Standing = waiting | posted
+
+// Returns none for an item that's rejected.
+pub fn Item.standing(self) -> Standing? {
+  if not @is_accepted() { return none }
+  if @posted is none { :waiting } else { :posted }
+}
+
+pub fn Item.is_waiting(self) -> Bool { @standing() == :waiting }
 
 // What the item adds to its member's total for its business day.
 pub fn Item.accepted_amount(self) -> Amount {

@@ -18,7 +18,7 @@ pub data AttemptView {
   reasons: List<ReasonView>,
 }
 
-pub data PostingView { at: Moment, by: Text? }
+pub data PostingView { at: Moment?, by: Text? }
 pub PostingView is Json { writes_null = true }
 
 // `correctable_until` is none unless the item may be corrected now.
@@ -41,7 +41,7 @@ pub fn ItemView.new(id: Str, item: Item, now: Moment) -> ItemView {
     correctable_until: if item.correction_refusal(now) is none { item.window_ends() } else { none },
     original: AttemptView(item.original),
     correction: item.correction.map(attempt => AttemptView(attempt)),
-    posted: item.posted.map(posting => PostingView { at: posting.stamp.at, by: none }),
+    posted: item.posted.map(posting => PostingView { at: posting.stamp?.at, by: none }),
   }
 }
 

@@ -14,6 +14,7 @@ import server/members
 import server/saved_state
 import ./accounts
 import ./deposits
+import ./earlier_postings
 import ./former_staff
 import ./notices
 import ./policy
@@ -41,6 +42,9 @@ claim before saved_state.Database<State>.open(_, options) {
 
 // No request is answered until former staff have been shut out.
 claim before http.serve { former_staff.shut_out returned _ }
+
+// Nor until every item that counts as posted says so, or its check could be posted again.
+claim before http.serve { earlier_postings.mark_all returned _ }
 
 fn add_routes(edit router: http.Router<Text>, sender: smtp.Address) {
   accounts.add_routes(edit router)
@@ -78,6 +82,7 @@ fn main() {
   with settings.Given = given_policy, saved_state.Store = database.open(store_options) {
     former_staff.shut_out(leavers)
     members.add_admin_from_env("STAFF_EMAIL", "STAFF_PASSWORD", database, role: staff_role)
+    earlier_postings.mark_all()
     cores.each(config.core_count(port), _ => {
       with mail.Transport = mail_relay() {
         http.serve(

@@ -10,7 +10,7 @@ import server/jobs { Queue }
 import server/saved_state { Tx }
 import server/store
 import ./decision
-import ./item { Attempt, Item, Posting, Refusal, Stamp, Upload }
+import ./item { Attempt, Item, Posting, Refusal, Stamp, Standing, Upload }
 import ./money { Amount }
 import ./paging { WantedPage }
 import ./policy
@@ -25,6 +25,7 @@ pub data ItemIndexes {
   made_on: store.Index<(Text, Date)>,                // by member id and first business day
   upload_key: store.Index<(Text, Text)>,             // by member id and key
   accepted_check: store.Index<(Text, Int, Moment)>,  // by `check_identity` and time of acceptance
+  standing: store.Index<(Int, Date)>,                // by `Standing` and business day
 }
 
 pub ItemIndexes is store.Indexes<Text, Item> {
@@ -34,7 +35,8 @@ pub ItemIndexes is store.Indexes<Text, Item> {
     if item.original.upload.key is some(key) { @upload_key.add_unique((item.member_id, key)) }
     if item.correction?.upload.key is some(key) { @upload_key.add_unique((item.member_id, key)) }
 
-    if item.is_accepted() {
+    if item.standing() is some(standing) {
+      @standing.add((Int(standing), item.latest().business_day))
       (digits, cents) = item.latest().upload.check_identity()
       @accepted_check.add((digits, cents, item.latest().decided_at))
     }
@@ -235,9 +237,13 @@ pub State is saved_state.Stored {
       tx.keeps_rule("a duplicate is marked only when it's accepted, and stays so", marked_once)
     proved require kept_marked_once
 
-    posted_once = items.all_changes(before.items, (_, was, now) => {
+    // A posting has no stamp only if the item had left the queue already, in an earlier release.
+    posted_once = items.all_changes(before.items, (id, was, now) => {
       was?.posted == now?.posted
-        or (is_waiting(was) and now?.posted is some(posting) and is_by_caller(posting.stamp, tx))
+        or (is_waiting(was) and now?.posted is some(posting) and match posting.stamp {
+          some(stamp) => before.queue.has(id) and is_by_caller(stamp, tx)
+          none => not before.queue.has(id)
+        })
     })
 
     kept_posted_once =

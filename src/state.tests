@@ -240,7 +240,7 @@ test "a duplicate is marked only when it's accepted, and stays so" {
 const tellers_stamp: Stamp = Stamp { teller_id: "teller", at: noon }
 
 // Saves a posting, without asking whether the item may have one.
-fn State.force_post(edit self, id: Str, stamp: Stamp = tellers_stamp) {
+fn State.force_post(edit self, id: Str, stamp: Stamp? = tellers_stamp) {
   expect @items.update(id, item => { item.posted = Posting { stamp } })
   @queue.remove(id)
 }
@@ -253,6 +253,7 @@ test "only staff post an item, once, and under their own stamp" {
   rule = "only staff post an item, once, and under their own stamp"
   expect broken_by_staff(it => it.force_post("good")) is none
   expect broken_by_staff(it => it.force_post("bad")) == rule
+  expect broken_by_staff(it => it.force_post("good", none)) == rule
   forged =
     each(Stamp { ..tellers_stamp, teller_id: "other" }, Stamp { ..tellers_stamp, at: noon + 1ms })
   expect broken_by_staff(it => it.force_post("good", forged)) == rule
@@ -268,6 +269,19 @@ test "only staff post an item, once, and under their own stamp" {
   expect broken_rule(state, as_staff(), it => {
     expect it.items.update("good", item => { item.posted = none })
   }) == rule
+}
+
+test "what an earlier release took off the queue is marked as posted, with no stamp" {
+  var state = ann_at_noon()
+  state.force_accept(upload_of(1))
+  state.queue.remove("good")
+  expect state.unmarked_postings() == ["good"]
+  expect broken_rule(state, as_member(""), it => it.mark_earlier_posting("good")) is none
+  expect broken_rule(state, as_staff(), it => it.force_post("good"))
+    == "only staff post an item, once, and under their own stamp"
+
+  state.mark_earlier_posting("good")
+  expect state.unmarked_postings().is_empty()
 }
 
 test "an item leaves the queue just when it stops waiting" {

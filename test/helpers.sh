@@ -5,6 +5,7 @@ export STAFF_EMAIL=teller@example.com STAFF_PASSWORD='teller password'
 
 fail() { echo "failed: $1" >&2; tail -n 20 log >&2; exit 1; }
 same() { [ "$1" = "$2" ] || fail "expected $2, but got $1"; }
+has() { grep -qF "$1" reply || fail "expected $1 in $(cat reply)"; }
 field() { sed -n "s/.*\"$1\":\"\([^\"]*\)\".*/\1/p" reply; }
 
 # Waits up to 30 seconds for a command to succeed.

@@ -1,0 +1,2 @@
+
+4077634139 10970 17 2 5103

@@ -1,0 +1,25 @@
+#!/bin/sh
+# Opens earlier_data/, which was written by the last release that didn't record postings. Ann had sent
+# one good check for 40.00 twice, as A and B, and A had been taken off the queue.
+set -e
+. "$(dirname "$0")/helpers.sh"
+
+a=06647aeeab7e218d15770ef1caf63b42
+b=06647aeeabc8587bc2bcbf24e1dc1997
+
+cp -R "$(dirname "$0")/earlier_data" data
+start
+staff=$(log_in teller)
+ann=$(log_in ann)
+
+for token in "$staff" "$ann"; do
+  same "$(call "$token" "/deposits/$a") $(field status)" '200 accepted'
+  has '"posted":{"at":null,"by":null}'
+  same "$(call "$token" "/deposits/$b")" 200
+  has '"posted":null'
+done
+
+same "$(call "$staff" "/staff/queue/$a" -X DELETE)" 404
+
+kill -TERM "$server"
+wait "$server" || fail "the server didn't stop cleanly"
