@@ -1,15 +1,28 @@
 // What staff do with an item once it has been accepted.
 part of state
 
-// Records that a waiting item was posted, and takes it off the queue.
-pub fn State.post(edit self, tx: Tx, id: Str) {
+// `other_id` is an item for the same check that stands posted.
+pub data CheckAlreadyPosted { other_id: Text }
+
+// Records that a waiting item was posted, and takes it off the queue. Looking for a duplicate is
+// part of the same change, so tellers who act at once can't each post one check.
+pub fn State.post(edit self, tx: Tx, id: Str, allows_duplicate: Bool = false) {
   if not @queue.has(id) { fail error.not_found() }
   var item = @items.get(id) else panic("no item is ever removed")
   if not item.is_waiting() { panic("only an item that's waiting is queued") }
 
-  item.posted = Posting { stamp: Stamp { teller_id: tx.user_id, at: tx.now } }
+  if not allows_duplicate and @posted_for_check(item.latest().upload) is some(other_id) {
+    fail CheckAlreadyPosted { other_id }
+  }
+
+  item.posted = Posting { stamp: Stamp { teller_id: tx.user_id, at: tx.now }, allows_duplicate }
   @items.put(id, item)
   @queue.remove(id)
+}
+
+// The id of an item for the same check that stands posted, if there is one.
+fn State.posted_for_check(self, upload: Upload) -> Text? {
+  @items.all_with_key(it => it.posted_check, upload.check_identity()).limit(1).keys().first()
 }
 
 // The ids of the items that an earlier release took off the queue, and that don't say so yet.

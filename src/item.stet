@@ -39,8 +39,9 @@ pub fn Attempt.is_accepted(self) -> Bool { @reasons.is_empty() }
 // Which teller did something to an item, and when.
 pub data Stamp { teller_id: Text, at: Moment }
 
-// `stamp` is none if an earlier release took the item off the queue.
-pub data Posting { stamp: Stamp? }
+// `stamp` is none if an earlier release took the item off the queue. `allows_duplicate` says
+// that the teller wanted it posted even if another item of its check was.
+pub data Posting { stamp: Stamp?, allows_duplicate: Bool = false }
 
 // `correction_window` is saved with the item, so that a change of setting can't move a deadline
 // that the member has been told.

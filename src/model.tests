@@ -48,6 +48,7 @@ type Action =
   | correct_anothers(u8)
   | set_limit(Member, Limit)
   | post(u8)
+  | post_anyway(u8)
   | pause(Pause)
   | crash
 
@@ -145,6 +146,23 @@ fn Model.refusal(self, item: ModelItem) -> Text? {
   none
 }
 
+fn Model.post(edit self, id: Str, allows_duplicate: Bool) {
+  reply = @staff.delete("/staff/queue/{id}?allow_duplicate={allows_duplicate}")
+  at = @accepted.find_where(it => it.id == id and not it.is_posted) else {
+    expect reply.status() == 404
+    return
+  }
+
+  // Every check here has the same account line.
+  rivals = @accepted.filter(it => it.is_posted and it.dollars == @accepted[at].dollars)
+  if rivals.is_empty() or allows_duplicate {
+    expect reply.status() == 204
+    @accepted[at].is_posted = true
+  } else {
+    expect reply.status() == 409 and rivals.any(it => reply.text_at("message").contains(it.id))
+  }
+}
+
 // Returns whether the action made a decision.
 fn Model.act(edit self, action: Action, since: Checkpoint) -> Bool {
   match action {
@@ -189,12 +207,8 @@ fn Model.act(edit self, action: Action, since: Checkpoint) -> Bool {
       expect @staff.put(path, "\{\"daily_limit\":{limit.dollars}}").status() == 200
       @limits[Int(member)] = limit.dollars
     }
-    :post(back) => if @pick(back) is some(at) {
-      id = @items[at].id
-      waiting = @accepted.find_where(it => it.id == id and not it.is_posted)
-      expect @staff.delete("/staff/queue/{id}").status() == if waiting is none { 404 } else { 204 }
-      if waiting is some(i) { @accepted[i].is_posted = true }
-    }
+    :post(back) => if @pick(back) is some(at) { @post(@items[at].id, false) }
+    :post_anyway(back) => if @pick(back) is some(at) { @post(@items[at].id, true) }
     :pause(pause) => {
       move_clock(1h * pause.hours)
       @hour += pause.hours
@@ -278,6 +292,9 @@ test "the server agrees with the list through a busy week" {
     :post(2),
     :post(2),
     :crash,
+    :post(1),
+    :post(3),
+    :post_anyway(3),
     :pause(:to_midnight),
     :correct(0, :large),
     :pause(:long),

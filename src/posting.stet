@@ -6,7 +6,7 @@ import server/members { Members }
 import server/verbs { Verbs }
 import ./money { Amount }
 import ./paging { WantedPage }
-import ./state { QueuedItem, database }
+import ./state { CheckAlreadyPosted, QueuedItem, database }
 
 pub fn add_routes(edit router: http.Router<Text>) {
   router.read("GET /staff/queue", list)
@@ -53,9 +53,24 @@ fn list(staff: Staff<Text>, request: Request, wanted: WantedPage) -> QueuePage {
   QueuePage { items: page.items.map(queued => EntryView(queued, people)), next: page.next }
 }
 
-fn post(staff: Staff<Text>, request: Request, id: Str) -> Response {
+data PostOptions is http.Query { allow_duplicate: Bool = false }
+
+fn post(staff: Staff<Text>, request: Request, id: Str, options: PostOptions) -> Response {
   database.write(request, staff, (state, tx) => {
-    state.post(tx, id)
+    state.post(tx, id, options.allow_duplicate) catch CheckAlreadyPosted(e) {
+      return already_posted(e.other_id)
+    }
+
     http.empty(204)
   })
+}
+
+// An `error.Error` can't have an id in its message, so this is laid out as `http.coded_errors`
+// would.
+fn already_posted(other_id: Str) -> Response {
+  message = "This check has been posted already, as item {other_id}."
+  http.json(
+    409,
+    json.object().put("error", "check_already_posted").put("message", message).finish(),
+  )
 }

@@ -102,6 +102,61 @@ test "a posting is recorded and isn't mailed, and only staff are shown its telle
   })
 }
 
+test "a check that's posted isn't posted again, unless the teller allows it" {
+  with_server(() => {
+    (ann, bo, staff) = (new_member("ann"), new_member("bo"), teller())
+    a = good("300").deposit(ann).text_at("id")
+    b = good("300").deposit(bo).text_at("id")
+    expect staff.delete("/staff/queue/{b}").status() == 204
+
+    for query in ["", "?allow_duplicate=false"] {
+      refusal = staff.delete("/staff/queue/{a}{query}")
+      expect refusal.status() == 409 and refusal.text_at("error") == "check_already_posted"
+      expect refusal.text_at("message") == "This check has been posted already, as item {b}."
+      expect queued_ids(staff) == [a] and ann.get("/deposits/{a}").json_at("posted") == "null"
+      start([])
+    }
+
+    expect staff.delete("/staff/queue/{a}?allow_duplicate=maybe").status() == 400
+    expect staff.delete("/staff/queue/{a}?allow_duplicate=true").status() == 204
+    expect staff.delete("/staff/queue/{a}?allow_duplicate=true").status() == 404
+    expect staff.delete("/staff/queue/{b}").status() == 404
+  })
+}
+
+test "posting matches a check by the digits and the amount of its accepted upload" {
+  with_server(() => {
+    (ann, staff) = (new_member("ann"), teller())
+    misread = Check { ..unendorsed("10"), account_line: "misread 9" }
+    mended = misread.deposit(ann).text_at("id")
+    _ = good("10").correct(ann, mended)
+    expect staff.delete("/staff/queue/{mended}").status() == 204
+
+    for (check, status) in [
+      (Check { ..good("10"), account_line: "⑆123456780⑆4455667⑈1001" }, 409),
+      (Check { ..good("10"), account_line: "T123456780T 4455667U 10011" }, 204),
+      (Check { ..misread, is_endorsed: true }, 204),
+      (good("10.01"), 204),
+    ] {
+      expect staff.delete("/staff/queue/{check.deposit(ann).text_at("id")}").status() == status
+    }
+  })
+}
+
+test "of eight items for one check that are posted at once, one is" {
+  set_time_limit(5m)
+  with_server(() => {
+    (ann, staff) = (new_member("ann"), teller())
+    ids = List.filled_by(8, _ => good("10").deposit(ann).text_at("id"))
+    statuses = simulate(only: [], () => {
+      tasks.map_index(8, i => staff.delete("/staff/queue/{ids[i]}").status())
+    })
+
+    expect statuses.count(it => it == 204) == 1 and statuses.count(it => it == 409) == 7
+    expect queued_ids(staff).size == 7
+  })
+}
+
 test "a check that was accepted before is marked, whoever sent it and however it's spaced" {
   with_server(() => {
     (ann, bo, staff) = (new_member("ann"), new_member("bo"), teller())

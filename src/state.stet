@@ -26,6 +26,7 @@ pub data ItemIndexes {
   upload_key: store.Index<(Text, Text)>,             // by member id and key
   accepted_check: store.Index<(Text, Int, Moment)>,  // by `check_identity` and time of acceptance
   standing: store.Index<(Int, Date)>,                // by `Standing` and business day
+  posted_check: store.Index<(Text, Int)>,            // by `check_identity`, while it stands posted
 }
 
 pub ItemIndexes is store.Indexes<Text, Item> {
@@ -39,6 +40,7 @@ pub ItemIndexes is store.Indexes<Text, Item> {
       @standing.add((Int(standing), item.latest().business_day))
       (digits, cents) = item.latest().upload.check_identity()
       @accepted_check.add((digits, cents, item.latest().decided_at))
+      if standing == :posted { @posted_check.add((digits, cents)) }
     }
   }
 }
@@ -250,6 +252,14 @@ pub State is saved_state.Stored {
       tx.keeps_rule("only staff post an item, once, and under their own stamp", posted_once)
     proved require kept_posted_once
 
+    check_posted_once = items.all_changes(before.items, (_, was, now) => {
+      was?.posted == now?.posted or (now is some(item) and not after.is_unwanted_duplicate(item))
+    })
+
+    kept_check_posted_once =
+      tx.keeps_rule("a check is posted twice only if the teller allows it", check_posted_once)
+    proved require kept_check_posted_once
+
     handled_leave_queue = items.all_changes(before.items, (id, was, now) => {
       was == now or not is_accepted(now) or is_waiting(now) or not queue.has(id)
     })
@@ -310,6 +320,14 @@ fn State.has_true_reasons(self, rejected: Item) -> Bool {
     and reasons.has(:amount_mismatch) == (upload.keyed.units != upload.capture.read_amount.units)
     and reasons.has(:over_daily_limit)
       == (used.units + upload.keyed.units > account.daily_limit.units)
+}
+
+// Earlier releases didn't look for duplicates, so a posting with no stamp may be one.
+fn State.is_unwanted_duplicate(self, item: Item) -> Bool {
+  item.posted is some(posting)
+    and posting.stamp is not none
+    and not posting.allows_duplicate
+    and @items.count_by(it => it.posted_check, item.latest().upload.check_identity()) > 1
 }
 
 fn is_dated(attempt: Attempt, now: Moment) -> Bool {

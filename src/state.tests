@@ -271,6 +271,19 @@ test "only staff post an item, once, and under their own stamp" {
   }) == rule
 }
 
+test "a check is posted twice only if the teller allows it" {
+  var state = ann_at_noon()
+  state.force_accept(upload_of(60))
+  state.post(as_staff(), "good")
+  expect broken_rule(state, as_staff(), it => it.post(as_staff(), "new", true)) is none
+  expect broken_rule(state, as_staff(), it => it.force_post("new"))
+    == "a check is posted twice only if the teller allows it"
+
+  // An earlier release may have posted both.
+  state.queue.remove("new")
+  expect broken_rule(state, as_member(""), it => it.mark_earlier_posting("new")) is none
+}
+
 test "what an earlier release took off the queue is marked as posted, with no stamp" {
   var state = ann_at_noon()
   state.force_accept(upload_of(1))

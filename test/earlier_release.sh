@@ -20,6 +20,8 @@ for token in "$staff" "$ann"; do
 done
 
 same "$(call "$staff" "/staff/queue/$a" -X DELETE)" 404
+same "$(call "$staff" "/staff/queue/$b" -X DELETE) $(field error)" '409 check_already_posted'
+has "$a"
 
 kill -TERM "$server"
 wait "$server" || fail "the server didn't stop cleanly"
