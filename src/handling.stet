@@ -25,6 +25,27 @@ fn State.posted_for_check(self, upload: Upload) -> Text? {
   @items.all_with_key(it => it.posted_check, upload.check_identity()).limit(1).keys().first()
 }
 
+// Records that a waiting or posted item goes back to its member, and returns it as it was saved.
+pub fn State.return_item(edit self, tx: Tx, id: Str, reason: ReturnReason, note: Note?) -> Item {
+  var item = error.found(@items.get(id))
+  match item.standing() {
+    none => fail error.conflict("This item was rejected.", code: "not_accepted")
+    some(:returned_before_posting | :returned_after_posting) =>
+      fail error.conflict("This item has been returned already.", code: "already_returned")
+    some(:posted) => {}
+    some(:waiting) => {
+      Attempt { upload, business_day, .. } = item.latest()
+      total = @accepted_on(item.member_id, business_day) - upload.keyed
+      @day_totals.put((item.member_id, business_day), total)
+    }
+  }
+
+  item.returned = Return { stamp: Stamp { teller_id: tx.user_id, at: tx.now }, reason, note }
+  @items.put(id, item)
+  @queue.remove(id)
+  item
+}
+
 // The ids of the items that an earlier release took off the queue, and that don't say so yet.
 pub fn State.unmarked_postings(self) -> List<Text> {
   seem_to_wait = @items.all_by(it => it.standing).under(Int(Standing.waiting)).keys()

@@ -65,6 +65,9 @@ pub data Check {
 
 pub fn good(amount: Str) -> Check { Check { keyed: amount, read: amount } }
 
+// A good check whose account line is its own.
+pub fn distinct(amount: Str) -> Check { Check { ..good(amount), account_line: "T9T 8U {amount}" } }
+
 pub fn unendorsed(amount: Str) -> Check { Check { ..good(amount), is_endorsed: false } }
 
 pub fn Check.with_photos(self, photo: Str) -> Check {
@@ -108,4 +111,11 @@ pub fn outcome(item: Reply) -> Text {
 
 pub fn with_key(client: TestClient, key: Str) -> TestClient {
   client.with_header("idempotency-key", key)
+}
+
+// Asks for an item to be returned to its member.
+pub fn send_back(staff: TestClient, id: Str, reason: Str, note: Str? = none) -> Reply {
+  var body = json.object().put("reason", reason)
+  if note is some(text) { body = body.put("note", text) }
+  staff.post("/staff/deposits/{id}/return", body.finish())
 }

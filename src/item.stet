@@ -43,6 +43,13 @@ pub data Stamp { teller_id: Text, at: Moment }
 // that the teller wanted it posted even if another item of its check was.
 pub data Posting { stamp: Stamp?, allows_duplicate: Bool = false }
 
+pub type ReturnReason = duplicate | unreadable_image | not_endorsed | unpaid | other
+
+// What a teller writes to the member.
+pub type Note = Text where it.char_count() <= 500, "must have at most 500 characters"
+
+pub data Return { stamp: Stamp, reason: ReturnReason, note: Note? }
+
 // `correction_window` is saved with the item, so that a change of setting can't move a deadline
 // that the member has been told.
 pub data Item {
@@ -51,6 +58,7 @@ pub data Item {
   correction_window: Duration,
   correction: Attempt? = none,
   posted: Posting? = none,
+  returned: Return? = none,
 }
 
 // The attempt whose decision stands.
@@ -62,6 +70,7 @@ pub fn Item.latest(self) -> read Attempt {
   if @correction is some(correction) { correction } else { @original }
 }
 
+// This is about the decision, so it's still true once the item has been returned.
 pub fn Item.is_accepted(self) -> Bool {
   claim result == ((@correction else @original).reasons.size == 0)
 
@@ -69,21 +78,33 @@ pub fn Item.is_accepted(self) -> Bool {
 }
 
 // What has become of an item that was accepted.
-pub type Standing = waiting | posted
+pub type Standing = waiting | posted | returned_before_posting | returned_after_posting
 
 // Returns none for an item that's rejected.
 pub fn Item.standing(self) -> Standing? {
   if not @is_accepted() { return none }
-  if @posted is none { :waiting } else { :posted }
+  match (@posted, @returned) {
+    (none, none) => :waiting
+    (some(_), none) => :posted
+    (none, some(_)) => :returned_before_posting
+    (some(_), some(_)) => :returned_after_posting
+  }
 }
 
 pub fn Item.is_waiting(self) -> Bool { @standing() == :waiting }
 
 // What the item adds to its member's total for its business day.
-pub fn Item.accepted_amount(self) -> Amount {
-  claim if @is_accepted() { result == @latest().upload.keyed } else { result == 0 }
+pub fn Item.counted_amount(self) -> Amount {
+  claim if @is_accepted() and (@returned is none or @posted is not none) {
+    result == @latest().upload.keyed
+  } else {
+    result == 0
+  }
 
-  if @is_accepted() { @latest().upload.keyed } else { 0 }
+  match @standing() {
+    none | some(:returned_before_posting) => 0
+    some(:waiting | :posted | :returned_after_posting) => @latest().upload.keyed
+  }
 }
 
 // The first moment at which a correction is late.

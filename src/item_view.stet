@@ -3,10 +3,10 @@ import json { Json }
 import time { Date }
 import server/members { Members }
 import ./decision { Capture, Reason }
-import ./item { Attempt, Item, Stamp }
+import ./item { Attempt, Item, ReturnReason, Stamp }
 import ./money { Amount }
 
-pub type Status = accepted | rejected
+pub type Status = accepted | rejected | returned
 
 pub data ReasonView { code: Reason, message: Text }
 
@@ -21,6 +21,9 @@ pub data AttemptView {
 pub data PostingView { at: Moment?, by: Text? }
 pub PostingView is Json { writes_null = true }
 
+pub data ReturnView { at: Moment, by: Text?, reason: ReturnReason, note: Text? }
+pub ReturnView is Json { writes_null = true }
+
 // `correctable_until` is none unless the item may be corrected now.
 pub data ItemView {
   id: Text,
@@ -29,6 +32,7 @@ pub data ItemView {
   original: AttemptView,
   correction: AttemptView?,
   posted: PostingView?,
+  returned: ReturnView?,
 }
 
 pub ItemView is Json { writes_null = true }
@@ -37,11 +41,22 @@ pub ItemView is Json { writes_null = true }
 pub fn ItemView.new(id: Str, item: Item, now: Moment) -> ItemView {
   ItemView {
     id,
-    status: if item.is_accepted() { :accepted } else { :rejected },
+    status: status_of(item),
     correctable_until: if item.correction_refusal(now) is none { item.window_ends() } else { none },
     original: AttemptView(item.original),
     correction: item.correction.map(attempt => AttemptView(attempt)),
     posted: item.posted.map(posting => PostingView { at: posting.stamp?.at, by: none }),
+    returned: item.returned.map(it => {
+      ReturnView { at: it.stamp.at, by: none, reason: it.reason, note: it.note }
+    }),
+  }
+}
+
+fn status_of(item: Item) -> Status {
+  match item.standing() {
+    none => :rejected
+    some(:waiting | :posted) => :accepted
+    some(:returned_before_posting | :returned_after_posting) => :returned
   }
 }
 
@@ -49,6 +64,10 @@ pub fn ItemView.new(id: Str, item: Item, now: Moment) -> ItemView {
 pub fn ItemView.for_staff(id: Str, item: Item, now: Moment, people: Members) -> ItemView {
   var view = ItemView(id, item, now)
   if edit view.posted is some(posted) { posted.by = teller_address(item.posted?.stamp, people) }
+  if edit view.returned is some(returned) {
+    returned.by = teller_address(item.returned?.stamp, people)
+  }
+
   view
 }
 

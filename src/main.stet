@@ -20,6 +20,7 @@ import ./notices
 import ./policy
 import ./posting
 import ./privacy
+import ./returns
 import ./state { State, database, staff_role }
 
 const store_options: saved_state.Options = saved_state.Options {
@@ -50,6 +51,7 @@ fn add_routes(edit router: http.Router<Text>, sender: smtp.Address) {
   accounts.add_routes(edit router)
   deposits.add_routes(edit router)
   posting.add_routes(edit router)
+  returns.add_routes(edit router)
   router.health("/healthz", () => true)
   router.background(() => accounts.send_codes(sender))
   router.background(() => notices.send_all(sender))

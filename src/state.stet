@@ -10,7 +10,9 @@ import server/jobs { Queue }
 import server/saved_state { Tx }
 import server/store
 import ./decision
-import ./item { Attempt, Item, Posting, Refusal, Stamp, Standing, Upload }
+import ./item {
+  Attempt, Item, Note, Posting, Refusal, Return, ReturnReason, Stamp, Standing, Upload,
+}
 import ./money { Amount }
 import ./paging { WantedPage }
 import ./policy
@@ -178,18 +180,20 @@ pub State is saved_state.Stored {
     totals_add_up = items.totals_match(
       before.items,
       key: item => (item.member_id, item.latest().business_day),
-      amount: item => item.accepted_amount().units,
+      amount: item => item.counted_amount().units,
       totals: day_totals,
       totals_before: before.day_totals,
       total: total => total.units,
     )
     kept_totals_add_up =
-      tx.keeps_rule("a day's total is the sum of its accepted items", totals_add_up)
+      tx.keeps_rule("a day's total is the sum of the items that count", totals_add_up)
     proved require kept_totals_add_up
 
-    within_limit = day_totals.all_changes(before.day_totals, ((member_id, _), was, now) => {
-      was == now
-        or (accounts.get(member_id) is some(account) and (now else 0) <= account.daily_limit)
+    // This goes by acceptances, since a return may leave a total above a limit that was lowered.
+    within_limit = items.all_changes(before.items, (_, was, now) => {
+      is_accepted(was)
+        or not is_accepted(now)
+        or (now is some(item) and after.is_within_limit(item))
     })
 
     kept_within_limit = tx.keeps_rule("nothing is accepted past the daily limit", within_limit)
@@ -260,6 +264,19 @@ pub State is saved_state.Stored {
       tx.keeps_rule("a check is posted twice only if the teller allows it", check_posted_once)
     proved require kept_check_posted_once
 
+    returned_once = items.all_changes(before.items, (_, was, now) => {
+      was?.returned == now?.returned
+        or (is_accepted(was)
+          and was?.returned is none
+          and was?.posted == now?.posted
+          and now?.returned is some(returned)
+          and is_by_caller(returned.stamp, tx))
+    })
+
+    kept_returned_once =
+      tx.keeps_rule("only staff return an item, for good, and under their own stamp", returned_once)
+    proved require kept_returned_once
+
     handled_leave_queue = items.all_changes(before.items, (id, was, now) => {
       was == now or not is_accepted(now) or is_waiting(now) or not queue.has(id)
     })
@@ -291,7 +308,8 @@ fn is_waiting(row: Item?) -> Bool { row is some(item) and item.is_waiting() }
 // Whether a change to a row leaves all of it alone but what staff record.
 fn keeps_decisions(was: Item?, now: Item?) -> Bool {
   match (was, now) {
-    (some(before), some(after)) => after == Item { ..before, posted: after.posted }
+    (some(before), some(after)) => after
+      == Item { ..before, posted: after.posted, returned: after.returned }
     else => was == now
   }
 }
@@ -320,6 +338,11 @@ fn State.has_true_reasons(self, rejected: Item) -> Bool {
     and reasons.has(:amount_mismatch) == (upload.keyed.units != upload.capture.read_amount.units)
     and reasons.has(:over_daily_limit)
       == (used.units + upload.keyed.units > account.daily_limit.units)
+}
+
+fn State.is_within_limit(self, item: Item) -> Bool {
+  used = @day_totals.get((item.member_id, item.latest().business_day)) else 0
+  @accounts.get(item.member_id) is some(account) and used <= account.daily_limit
 }
 
 // Earlier releases didn't look for duplicates, so a posting with no stamp may be one.

@@ -88,9 +88,9 @@ test "an accepted item is endorsed, and its amounts match" {
     == "an accepted item is endorsed, and its amounts match"
 }
 
-test "a day's total is the sum of its accepted items" {
+test "a day's total is the sum of the items that count" {
   expect broken_by_ann(state => state.day_totals.put(("ann", time.date(noon)), 0))
-    == "a day's total is the sum of its accepted items"
+    == "a day's total is the sum of the items that count"
 }
 
 test "nothing is accepted past the daily limit" {
@@ -284,6 +284,52 @@ test "a check is posted twice only if the teller allows it" {
   expect broken_rule(state, as_member(""), it => it.mark_earlier_posting("new")) is none
 }
 
+fn State.force_return(edit self, id: Str, stamp: Stamp = tellers_stamp) {
+  expect @items.update(id, item => {
+    item.returned = Return { stamp, reason: :unpaid, note: none }
+  })
+}
+
+test "only staff return an item, for good, and under their own stamp" {
+  rule = "only staff return an item, for good, and under their own stamp"
+  var state = ann_at_noon()
+  state.post(as_staff(), "good")
+  forged =
+    each(Stamp { ..tellers_stamp, teller_id: "other" }, Stamp { ..tellers_stamp, at: noon + 1ms })
+  by_ann = Stamp { teller_id: "ann", at: noon }
+  expect broken_rule(state, as_staff(), it => it.force_return("good")) is none
+  expect broken_rule(state, as_staff(), it => it.force_return("good", forged)) == rule
+  expect broken_rule(state, as_member("ann"), it => it.force_return("good", by_ann)) == rule
+  expect broken_rule(state, as_staff(), it => it.force_return("bad")) == rule
+
+  state.force_return("good", forged)
+  expect broken_rule(state, as_staff(), it => it.force_return("good")) == rule
+  expect broken_rule(state, as_staff(), it => {
+    expect it.items.update("good", item => { item.returned = none })
+  }) == rule
+}
+
+test "a returned item isn't queued or posted again, and frees the limit once at most" {
+  totals_rule = "a day's total is the sum of the items that count"
+  day = ("ann", time.date(noon))
+  var state = ann_at_noon()
+  state.force_accept(upload_of(30))
+  state.post(as_staff(), "new")
+  expect broken_rule(state, as_staff(), it => {
+    it.force_return("new")
+    it.day_totals.put(day, 60)
+  }) == totals_rule
+
+  _ = state.return_item(as_staff(), "good", :unpaid, none)
+  expect broken_rule(state, as_staff(), it => it.day_totals.put(day, 0)) == totals_rule
+  expect broken_rule(state, as_staff(), it => it.queue.put("good", noon))
+    == "an item is queued at no other time, and only staff take it off"
+  expect broken_rule(state, as_staff(), it => {
+    it.force_post("good", each(some(tellers_stamp), none))
+    it.day_totals.put(day, 90)
+  }) == "only staff post an item, once, and under their own stamp"
+}
+
 test "what an earlier release took off the queue is marked as posted, with no stamp" {
   var state = ann_at_noon()
   state.force_accept(upload_of(1))
@@ -302,6 +348,11 @@ test "an item leaves the queue just when it stops waiting" {
   expect broken_by_staff(it => it.queue.remove("good")) == rule
   expect broken_by_staff(it => {
     it.force_post("good")
+    it.queue.put("good", noon)
+  }) == rule
+
+  expect broken_by_staff(it => {
+    _ = it.return_item(as_staff(), "good", :unpaid, none)
     it.queue.put("good", noon)
   }) == rule
 }

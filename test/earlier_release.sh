@@ -23,5 +23,9 @@ same "$(call "$staff" "/staff/queue/$a" -X DELETE)" 404
 same "$(call "$staff" "/staff/queue/$b" -X DELETE) $(field error)" '409 check_already_posted'
 has "$a"
 
+same "$(call "$staff" "/staff/deposits/$a/return" -d '{"reason":"unpaid"}') $(field status)" '200 returned'
+has '"posted":{"at":null,"by":null}'
+same "$(call "$staff" "/staff/queue/$b" -X DELETE)" 204
+
 kill -TERM "$server"
 wait "$server" || fail "the server didn't stop cleanly"

@@ -1,0 +1,188 @@
+import tasks
+import server/scenarios { kill, move_clock, start }
+import ./helpers {
+  distinct, good, log_in, new_member, outcome, send_back, teller, unendorsed, with_key, with_server,
+  with_settings,
+}
+
+with scenarios
+
+test "a return before posting is final, and frees the limit for the check to be sent again" {
+  with_server(() => {
+    (ann, staff) = (new_member("ann"), teller())
+    sent = good("700").deposit(with_key(ann, "a"))
+    a = sent.text_at("id")
+    expect sent.json_at("returned") == "null"
+
+    move_clock(1h)
+    reply = send_back(staff, a, "unreadable_image", "The front is blurred.")
+    expect reply.status() == 200 and outcome(reply) == "returned"
+    expect reply.json_at("posted") == "null"
+      and reply.text_at("returned.by") == "teller@example.com"
+    at = reply.text_at("returned.at")
+    expect at.starts_with("2027-03-01T10:00:")
+
+    kill()
+    start([])
+    expect staff.get("/deposits/{a}").body == reply.body
+    shown = ann.get("/deposits/{a}")
+    expect shown.json_at("returned")
+      == "\{\"at\":\"{at}\",\"by\":null,"
+        + `"reason":"unreadable_image","note":"The front is blurred."}`
+    expect shown.json_at("original") == sent.json_at("original")
+    expect ann.get("/deposits").json_at("items.0") == shown.body
+    expect ann.get("/deposits/{a}/images/front").bytes() == good("700").front()
+    expect staff.get("/staff/queue").int_at("items.size") == 0
+    expect ann.get("/me").json_at("accepted_today") == "0.00"
+
+    expect good("700").deposit(with_key(ann, "a")).body == shown.body
+    for (refusal, status, code) in [
+      (good("700").correct(ann, a), 409, "not_rejected"),
+      (staff.delete("/staff/queue/{a}"), 404, "not_found"),
+      (staff.delete("/staff/queue/{a}?allow_duplicate=true"), 404, "not_found"),
+      (send_back(staff, a, "unpaid"), 409, "already_returned"),
+    ] {
+      expect refusal.status() == status and refusal.text_at("error") == code
+    }
+
+    again = good("700").deposit(with_key(ann, "b"))
+    expect outcome(again) == "accepted"
+    expect staff.get("/staff/queue").text_at("items.0.possible_duplicate_of") == a
+    expect staff.delete("/staff/queue/{again.text_at("id")}").status() == 204
+  })
+}
+
+test "a return after posting frees the check to be posted, but none of the limit" {
+  with_server(() => {
+    (ann, bo, staff) = (new_member("ann"), new_member("bo"), teller())
+    id = good("600").deposit(ann).text_at("id")
+    expect staff.delete("/staff/queue/{id}").status() == 204
+    posted = staff.get("/deposits/{id}").json_at("posted")
+
+    reply = send_back(staff, id, "unpaid")
+    expect outcome(reply) == "returned" and reply.json_at("posted") == posted
+    expect reply.text_at("returned.reason") == "unpaid" and reply.json_at("returned.note") == "null"
+    expect ann.get("/me").json_at("accepted_today") == "600.00"
+    expect outcome(distinct("500").deposit(ann)) == "rejected over_daily_limit"
+    expect staff.delete("/staff/queue/{good("600").deposit(bo).text_at("id")}").status() == 204
+  })
+}
+
+test "a check that was posted twice stands posted until both are returned" {
+  with_server(() => {
+    (ann, staff) = (new_member("ann"), teller())
+    ids = List.filled_by(3, _ => good("10").deposit(ann).text_at("id"))
+    for id in ids[..2] { _ = staff.delete("/staff/queue/{id}?allow_duplicate=true") }
+
+    _ = send_back(staff, ids[0], "duplicate")
+    expect staff.delete("/staff/queue/{ids[2]}").text_at("message").contains(ids[1])
+    _ = send_back(staff, ids[1], "duplicate")
+    expect staff.delete("/staff/queue/{ids[2]}").status() == 204
+  })
+}
+
+test "an item is returned under a lowered limit, and still counts toward the cap" {
+  with_settings(["DAILY_ITEMS=3"], () => {
+    (ann, staff) = (new_member("ann"), teller())
+    larger = distinct("600").deposit(ann).text_at("id")
+    smaller = distinct("300").deposit(ann).text_at("id")
+    _ = staff.put("/staff/members/{ann.get("/me").text_at("id")}/limit", `{"daily_limit":100}`)
+
+    expect send_back(staff, smaller, "duplicate").status() == 200
+    expect ann.get("/me").json_at("accepted_today") == "600.00"
+    expect send_back(staff, larger, "duplicate").status() == 200
+    expect outcome(distinct("100").deposit(ann)) == "accepted"
+
+    refusal = distinct("1").deposit(ann)
+    expect refusal.status() == 429 and refusal.text_at("error") == "too_many_items"
+  })
+}
+
+test "a corrected item frees its corrected amount on the day of its correction, however old" {
+  with_server(() => {
+    ann = new_member("ann")
+    _ = distinct("100").deposit(ann)
+    id = unendorsed("50").deposit(ann).text_at("id")
+    move_clock(24h)
+    _ = distinct("200").deposit(ann)
+    _ = good("60").correct(with_key(ann, "k"), id)
+
+    move_clock(24h * 364)
+    _ = distinct("300").deposit(log_in("ann"))
+    expect outcome(send_back(teller(), id, "not_endorsed")) == "returned"
+    expect good("60").correct(log_in("ann"), id).text_at("error") == "already_corrected"
+    expect outcome(good("60").correct(with_key(log_in("ann"), "k"), id)) == "returned"
+
+    for (days_back, total) in [(0, "300.00"), (364, "200.00"), (1, "100.00")] {
+      move_clock(0s - 24h * days_back)
+      expect log_in("ann").get("/me").json_at("accepted_today") == total
+    }
+  })
+}
+
+test "of eight returns of one item that arrive together, one frees its amount" {
+  set_time_limit(5m)
+  with_server(() => {
+    (ann, staff) = (new_member("ann"), teller())
+    ids = List.filled_by(8, _ => good("10").deposit(ann).text_at("id"))
+    _ = staff.delete("/staff/queue/{ids[0]}")
+    replies =
+      simulate(only: [], () => tasks.map_index(8, _ => send_back(staff, ids[1], "duplicate")))
+
+    expect replies.count(it => it.status() == 200) == 1
+    expect replies.count(it => it.status() == 409 and it.text_at("error") == "already_returned")
+      == 7
+    expect ann.get("/me").json_at("accepted_today") == "70.00"
+  })
+}
+
+test "if a posting and a return arrive together, the limit is freed just when it wasn't posted" {
+  set_time_limit(5m)
+  with_server(() => {
+    (ann, staff) = (new_member("ann"), teller())
+    id = good("10").deposit(ann).text_at("id")
+    statuses = simulate(only: [], () => tasks.map_index(2, i => {
+      if i == 0 { staff.delete("/staff/queue/{id}") } else { send_back(staff, id, "unpaid") }
+    })).map(reply => reply.status())
+
+    was_posted = ann.get("/deposits/{id}").json_at("posted") != "null"
+    expect statuses == [if was_posted { 204 } else { 404 }, 200]
+    expect ann.get("/me").json_at("accepted_today") == if was_posted { "10.00" } else { "0.00" }
+  })
+}
+
+test "a return needs staff, an accepted item, a known reason and a note that fits" {
+  with_server(() => {
+    (ann, staff) = (new_member("ann"), teller())
+    id = good("10").deposit(ann).text_at("id")
+    rejected = unendorsed("20").deposit(ann).text_at("id")
+
+    for body in [
+      `{"reason":"late"}`,
+      `{"reason":"other"}`,
+      `{"reason":"other","note":null}`,
+      `{"reason":"other","note":"  "}`,
+      `{"reason":"other","note":"\u00a0\u3000\n"}`,
+      `{"reason":"unpaid","note":"` + "x".repeat(501) + `"}`,
+      `{"reason":"unpaid","note":5}`,
+      `{"reason":"unpaid","by":"someone"}`,
+      `{"reason":{"unpaid":[]}}`,
+      `{"reason":0}`,
+      `{}`,
+      `["unpaid"]`,
+      "reason=unpaid",
+      "",
+    ] {
+      expect staff.post("/staff/deposits/{id}/return", body).status() == 400
+    }
+
+    expect send_back(ann, id, "unpaid").status() == 403
+    expect staff.get("/staff/queue").text_at("items.0.id") == id
+    expect send_back(staff, "unknown", "unpaid").status() == 404
+    refusal = send_back(staff, rejected, "unpaid")
+    expect refusal.status() == 409 and refusal.text_at("error") == "not_accepted"
+
+    longest = "é".repeat(500)
+    expect send_back(staff, id, "other", longest).text_at("returned.note") == longest
+  })
+}
