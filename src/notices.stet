@@ -1,10 +1,11 @@
-// Mails a member at each decision. state.stet adds the job to the change that saves the decision.
+// Mails a member at each decision and each return. state.stet adds the job to the change that saves
+// it.
 import error
 import smtp
 import zone { Zone }
 import server/jobs
 import server/mail
-import ./item { Item }
+import ./item { Item, ReturnReason }
 import ./policy
 import ./state { Notice, database }
 
@@ -18,7 +19,13 @@ fn send(sender: smtp.Address, job: jobs.Job<Notice>) {
   item = database.state().item_for(job)
   member = database.members().get(item.member_id) else panic("no member is ever removed")
   address = smtp.Address.parse_international(member.name) else panic("enrolling checks the address")
-  Letter { subject, text } = write_letter(job.value, item, policy.current().calendar.zone)
+  local = policy.current().calendar.zone
+  Letter { subject, text } = if job.value.is_return {
+    write_return_letter(job.value, item, local)
+  } else {
+    write_letter(job.value, item, local)
+  }
+
   verdict = mail.try_send(job.idempotency_key, smtp.Mail {
     sender: smtp.Mailbox { name: "", address: sender },
     to: [smtp.Mailbox { name: "", address }],
@@ -38,8 +45,8 @@ const wait_after_refusal = 10m  // The queue would cut a longer wait down to thi
 
 data Letter { subject: Text, text: Text }
 
-// A letter is about one decision, even if the item has been corrected since. It leaves out the
-// account line, since mail isn't private.
+// A letter is about one decision, even if the item has been corrected or returned since. It leaves
+// out the account line, since mail isn't private.
 fn write_letter(notice: Notice, item: Item, local: Zone) -> Letter {
   (noun, attempt) = if notice.is_correction {
     ("corrected deposit", item.correction else panic("a correction is saved with its notice"))
@@ -64,6 +71,34 @@ fn write_letter(notice: Notice, item: Item, local: Zone) -> Letter {
 
   paragraphs.push("Reference: {notice.item_id}")
   Letter { subject, text: paragraphs.join("\n\n") }
+}
+
+fn write_return_letter(notice: Notice, item: Item, local: Zone) -> Letter {
+  returned = item.returned else panic("a return is saved with its notice")
+  subject = "Your deposit of ${item.latest().upload.keyed.text().with_commas()} was returned"
+  var paragraphs: List<Text> = [
+    "{subject} on {local.format(time_format, returned.stamp.at)}.",
+    in_plain_words(returned.reason),
+  ]
+
+  if returned.note is some(note) and not note.is_blank() { paragraphs.push("Our note: {note}") }
+  paragraphs.push(next_step(returned.reason))
+  paragraphs.push("Reference: {notice.item_id}")
+  Letter { subject, text: paragraphs.join("\n\n") }
+}
+
+table in_plain_words(reason: ReturnReason) -> Str {
+  :duplicate        => "This check had been deposited already."
+  :unreadable_image => "We couldn't read the photographs of this check."
+  :not_endorsed     => "The back of this check wasn't endorsed."
+  :unpaid           => "The bank that this check is drawn on didn't pay it."
+  :other            => "We couldn't take this check, for the reason in our note."
+}
+
+table next_step(reason: ReturnReason) -> Str {
+  :unreadable_image               => "Please take clearer photographs, and send the check as a new deposit."
+  :not_endorsed                   => "Please sign the back, and send the check as a new deposit."
+  :duplicate or :unpaid or :other => "Please contact us about this check."
 }
 
 const time_format: Str = "%a %b %-d, %Y at %H:%M %Z"

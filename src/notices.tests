@@ -1,8 +1,11 @@
+import json
 import server/scenarios {
   Checkpoint, PeerResponse, Reply, becomes_true, checkpoint, last_as_reply, move_clock, power_loss,
   set_peer, start, wait,
 }
-import ./helpers { Check, good, new_member, unendorsed, with_key, with_server, with_settings }
+import ./helpers {
+  Check, good, new_member, send_back, teller, unendorsed, with_key, with_server, with_settings,
+}
 
 with scenarios
 
@@ -59,6 +62,106 @@ test "an accepted correction's mail has its own amount, time and business day" {
     )
     expect letter.contains("business day 2027-03-02") and letter.contains(id)
   })
+}
+
+test "a return is mailed with its amount, reference, reason and note, and says what to do" {
+  (reason, words, can_resend) = each(
+    ("duplicate", "deposited already", false),
+    ("unreadable_image", "couldn't read the photographs", true),
+    ("not_endorsed", "wasn't endorsed", true),
+    ("unpaid", "didn't pay it", false),
+    ("other", "the reason in our note", false),
+  )
+
+  with_settings(["TIME_ZONE=America/Chicago"], () => {
+    (ann, staff) = (new_member("ann", "5000"), teller())
+    id = Check { keyed: "12", read: "1250.4" }.deposit(ann).text_at("id")
+    _ = good("1250.4").correct(ann, id)
+    wait(1h)
+
+    since = checkpoint()
+    _ = send_back(staff, id, reason, "The front is blurred.")
+    letter = only_mail(since)
+    expect letter.header("subject") == "Your deposit of $1,250.40 was returned"
+    expect letter.contains("returned on Mon Mar 1, 2027 at 04:00 CST") and letter.contains(id)
+    expect letter.contains(words) and letter.contains("The front is blurred.")
+    expect letter.contains("send the check as a new deposit") == can_resend
+    expect letter.contains("contact us") == not can_resend
+    expect not letter.contains("teller") and not letter.contains("4455667")
+  })
+}
+
+test "a return after posting is mailed too, and a blank note isn't" {
+  with_server(() => {
+    (ann, staff) = (new_member("ann"), teller())
+    id = good("600").deposit(ann).text_at("id")
+    _ = staff.delete("/staff/queue/{id}")
+    wait(1m)
+
+    since = checkpoint()
+    expect send_back(staff, id, "unpaid", each<Str?>(none, "", " ")).status() == 200
+    letter = only_mail(since)
+    expect letter.contains("contact us") and not letter.contains("Our note")
+  })
+}
+
+test "no note keeps a return's mail from being sent whole" {
+  note = each<Text>(
+    "é".repeat(500),
+    "🏦".repeat(500),
+    "one\r\n.\r\nRCPT TO:<bo@example.com>\rtwo\n",
+    json.decode<Text>(`"a\u0000b\u001bc\u007fd\u2028e"`),
+  )
+
+  with_server(() => {
+    ann = new_member("ann")
+    id = good("10").deposit(ann).text_at("id")
+    wait(1m)
+
+    since = checkpoint()
+    expect send_back(teller(), id, "other", note).text_at("returned.note") == note
+    letter = only_mail(since)
+    expect note.words().all(word => letter.body.contains(word)) and letter.contains(id)
+  })
+}
+
+test "a refused return isn't mailed" {
+  with_server(() => {
+    (ann, staff) = (new_member("ann"), teller())
+    ids = [good("10"), unendorsed("20"), good("30")].map(check => check.deposit(ann).text_at("id"))
+    _ = send_back(staff, ids[2], "unpaid")
+    wait(1m)
+
+    since = checkpoint()
+    expect send_back(staff, ids[0], each("late", "other")).status() == 400
+    expect send_back(staff, ids[0], "other", each<Text>("  ", "x".repeat(501))).status() == 400
+    for id in ids[1..] { expect send_back(staff, id, "unpaid").status() == 409 }
+    wait(1m)
+    expect since.outgoing_calls("MAIL").is_empty()
+  })
+}
+
+test "mails that are held up until after a return say what they would have said" {
+  with_server(() => {
+    ann = new_member("ann")
+    set_peer("smtp", :down)
+    id = unendorsed("10").deposit(ann).text_at("id")
+    _ = good("10").correct(ann, id)
+    _ = send_back(teller(), id, "duplicate")
+    power_loss()
+    start([])
+
+    since = checkpoint()
+    set_peer("smtp", :ok)
+    expect becomes_true(15m, () => since.outgoing_calls("MAIL").size == 3)
+    for words in ["You can correct it once", "It's queued for posting", "was returned"] {
+      expect since.outgoing_calls("MAIL").count(letter => letter.contains(words)) == 1
+    }
+  })
+}
+
+test "a notice that an earlier release saved is about a decision" {
+  expect not json.decode<Notice>(`{"item_id":"a","is_correction":true}`).is_return
 }
 
 test "a resend or a refusal isn't a decision, so it isn't mailed" {

@@ -68,8 +68,8 @@ pub type State {
 
 pub State is store.Tables
 
-// A decision that has yet to be mailed.
-pub data Notice { item_id: Text, is_correction: Bool }
+// A decision or a return that has yet to be mailed. `is_correction` says which upload it's about.
+pub data Notice { item_id: Text, is_correction: Bool, is_return: Bool = false }
 pub Notice is Json { is_saved = true }
 
 // This is private, so that no route can add a notice or withdraw one.
@@ -92,11 +92,16 @@ pub State is saved_state.Stored {
   keeps_jobs = true
   keeps_files = true
 
-  // Routes don't add mail themselves, so none can decide without it.
+  // Routes don't add mail themselves, so none can decide or return without it.
   fn add_to_change(before: State, edit after: State, edit tx: Tx) {
     _ = after.items.all_changes(before.items, (id, was, now) => {
-      if not keeps_decisions(was, now) and now is some(item) {
-        notice = Notice { item_id: id, is_correction: item.correction is not none }
+      if needs_mail(was, now) and now is some(item) {
+        notice = Notice {
+          item_id: id,
+          is_correction: item.correction is not none,
+          is_return: item.returned is not none,
+        }
+
         Notices {}.add(edit tx, item.member_id, notice)
       }
 
@@ -293,11 +298,11 @@ pub State is saved_state.Stored {
 
     // A proof can't see into the queue of jobs, so this one is only checked.
     mail_is_waiting = items.all_changes(before.items, (_, was, now) => {
-      keeps_decisions(was, now)
+      (keeps_decisions(was, now) and was?.returned == now?.returned)
         or (now is some(item) and Notices {}.count_for(tx, item.member_id) > 0)
     })
 
-    tx.guard_rule("a decision is saved with its mail", mail_is_waiting)
+    tx.guard_rule("a decision or a return is saved with its mail", mail_is_waiting)
   }
 }
 
@@ -312,6 +317,10 @@ fn keeps_decisions(was: Item?, now: Item?) -> Bool {
       == Item { ..before, posted: after.posted, returned: after.returned }
     else => was == now
   }
+}
+
+fn needs_mail(was: Item?, now: Item?) -> Bool {
+  not keeps_decisions(was, now) or was?.returned != now?.returned
 }
 
 fn is_by_caller(stamp: Stamp, tx: Tx) -> Bool {
