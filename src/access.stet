@@ -53,7 +53,22 @@ pub fn State.own_items(
     listed.1.member_id == caller.id and @items.row(listed.0) == listed.1
   }
 
-  rows = @items.all_with_key(it => it.member, caller.id).reversed()
+  @items_of(caller.id, wanted)
+}
+
+// The same for any member who's enrolled.
+pub fn State.items_for_staff(
+  self,
+  _staff: Staff<Text>,
+  member_id: Str,
+  wanted: WantedPage,
+) -> store.Page<(Text, Item)> {
+  if not @is_enrolled(member_id) { fail error.not_found() }
+  @items_of(member_id, wanted)
+}
+
+fn State.items_of(self, member_id: Text, wanted: WantedPage) -> store.Page<(Text, Item)> {
+  rows = @items.all_with_key(it => it.member, member_id).reversed()
   rows.page<(Text, Item)>(wanted.from, wanted.limit, (id, item) => (id, item))
 }
 

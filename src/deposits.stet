@@ -3,7 +3,7 @@ import error
 import json { Json }
 import multipart
 import server/attachments
-import server/http { Created, MaybeStaff, Request, SignedIn }
+import server/http { Created, MaybeStaff, Request, SignedIn, Staff }
 import server/saved_state { Tx }
 import server/verbs { Verbs }
 import ./item { Image, Upload, UploadKey }
@@ -15,6 +15,7 @@ import ./upload_form
 
 pub fn add_routes(edit router: http.Router<Text>) {
   router.read("GET /deposits", list)
+  router.read("GET /staff/members/:id/deposits", list_for_staff)
   router.read("GET /deposits/:id", show)
   router.stream("GET /deposits/:id/images/:name", show_image)
 
@@ -34,6 +35,14 @@ fn list(caller: SignedIn<Text>, request: Request, wanted: WantedPage) -> ItemPag
     page = state.own_items(caller, wanted)
     ItemPage { items: page.items.map(((id, item)) => ItemView(id, item, now)), next: page.next }
   })
+}
+
+fn list_for_staff(staff: Staff<Text>, request: Request, id: Str, wanted: WantedPage) -> ItemPage {
+  now = Clock.now()
+  page = database.read(request, state => state.items_for_staff(staff, id, wanted))
+  people = database.members()
+  items = page.items.map(((item_id, item)) => ItemView.for_staff(item_id, item, now, people))
+  ItemPage { items, next: page.next }
 }
 
 fn show(viewer: MaybeStaff<Text>, request: Request, id: Str) -> ItemView {

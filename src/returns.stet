@@ -1,4 +1,4 @@
-// The routes by which staff return an item to its member.
+// The route by which staff return an item to its member.
 import error
 import json { Json }
 import server/http { Request, Response, Staff }

@@ -57,7 +57,9 @@ test "a return after posting frees the check to be posted, but none of the limit
     (ann, bo, staff) = (new_member("ann"), new_member("bo"), teller())
     id = good("600").deposit(ann).text_at("id")
     expect staff.delete("/staff/queue/{id}").status() == 204
-    posted = staff.get("/deposits/{id}").json_at("posted")
+    found = staff.get("/staff/members/{ann.get("/me").text_at("id")}/deposits")
+    posted = found.json_at("items.0.posted")
+    expect found.text_at("items.0.id") == id and posted != "null"
 
     reply = send_back(staff, id, "unpaid")
     expect outcome(reply) == "returned" and reply.json_at("posted") == posted
@@ -65,6 +67,47 @@ test "a return after posting frees the check to be posted, but none of the limit
     expect ann.get("/me").json_at("accepted_today") == "600.00"
     expect outcome(distinct("500").deposit(ann)) == "rejected over_daily_limit"
     expect staff.delete("/staff/queue/{good("600").deposit(bo).text_at("id")}").status() == 204
+  })
+}
+
+test "staff list a member's items as the member does, but with their tellers" {
+  with_server(() => {
+    (ann, bo, staff) = (new_member("ann"), new_member("bo"), teller())
+    path = "/staff/members/{ann.get("/me").text_at("id")}/deposits"
+    expect staff.get(path).body == `{"items":[],"next":null}`
+
+    oldest = good("10").deposit(ann).text_at("id")
+    _ = unendorsed("20").deposit(ann)
+    _ = good("30").deposit(bo)
+    _ = good("40").deposit(ann)
+    for query in ["", "?limit=2"] {
+      expect staff.get("{path}{query}").body == ann.get("/deposits{query}").body
+    }
+
+    _ = staff.delete("/staff/queue/{oldest}")
+    returned = send_back(staff, oldest, "unpaid")
+    last_page = staff.get("{path}?from={staff.get("{path}?limit=2").text_at("next")}")
+    expect last_page.json_at("items") == "[{returned.body}]"
+    expect last_page.text_at("items.0.posted.by") == "teller@example.com"
+
+    expect ann.get(path).status() == 403
+    expect staff.get("/staff/members/unknown/deposits").status() == 404
+  })
+}
+
+test "an item still names its teller once they've been shut out" {
+  with_server(() => {
+    id = good("10").deposit(new_member("ann")).text_at("id")
+    _ = teller().delete("/staff/queue/{id}")
+    start([
+      "STAFF_EMAIL=successor@example.com",
+      "STAFF_PASSWORD=successor password",
+      "FORMER_STAFF=teller@example.com",
+    ])
+
+    reply = send_back(log_in("successor"), id, "unpaid")
+    expect reply.text_at("posted.by") == "teller@example.com"
+    expect reply.text_at("returned.by") == "successor@example.com"
   })
 }
 
