@@ -119,3 +119,10 @@ pub fn send_back(staff: TestClient, id: Str, reason: Str, note: Str? = none) -> 
   if note is some(text) { body = body.put("note", text) }
   staff.post("/staff/deposits/{id}/return", body.finish())
 }
+
+// Returns the count and the amount of each of a day's groups, in the order below.
+pub fn day_figures(staff: TestClient, date: Str) -> Text {
+  day = staff.get("/staff/days/{date}")
+  groups = ["accepted", "waiting", "posted", "returned_before_posting", "returned_after_posting"]
+  groups.map(group => "{day.int_at("{group}.count")} {day.json_at("{group}.amount")}").join(", ")
+}

@@ -13,6 +13,7 @@ import server/mail
 import server/members
 import server/saved_state
 import ./accounts
+import ./days
 import ./deposits
 import ./earlier_postings
 import ./former_staff
@@ -52,6 +53,7 @@ fn add_routes(edit router: http.Router<Text>, sender: smtp.Address) {
   deposits.add_routes(edit router)
   posting.add_routes(edit router)
   returns.add_routes(edit router)
+  days.add_routes(edit router)
   router.health("/healthz", () => true)
   router.background(() => accounts.send_codes(sender))
   router.background(() => notices.send_all(sender))

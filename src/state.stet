@@ -1,6 +1,7 @@
 // The stored data, and the rules that every change to it has to follow. The tables are private:
-// intake.stet and handling.stet change them, and access.stet says who may see what.
-part access, handling, intake
+// intake.stet and handling.stet change them, access.stet says who may see what, and balance.stet
+// adds up a day.
+part access, balance, handling, intake
 
 import error
 import json { Json }
@@ -13,7 +14,7 @@ import ./decision
 import ./item {
   Attempt, Item, Note, Posting, Refusal, Return, ReturnReason, Stamp, Standing, Upload,
 }
-import ./money { Amount }
+import ./money { Amount, Usd }
 import ./paging { WantedPage }
 import ./policy
 

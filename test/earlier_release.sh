@@ -19,6 +19,11 @@ for token in "$staff" "$ann"; do
   has '"posted":null'
 done
 
+same "$(call "$staff" /staff/days/2027-01-07)" 200
+has '"accepted":{"count":2,"amount":80.00}'
+has '"waiting":{"count":1,"amount":40.00}'
+has '"posted":{"count":1,"amount":40.00}'
+
 same "$(call "$staff" "/staff/queue/$a" -X DELETE)" 404
 same "$(call "$staff" "/staff/queue/$b" -X DELETE) $(field error)" '409 check_already_posted'
 has "$a"
@@ -26,6 +31,8 @@ has "$a"
 same "$(call "$staff" "/staff/deposits/$a/return" -d '{"reason":"unpaid"}') $(field status)" '200 returned'
 has '"posted":{"at":null,"by":null}'
 same "$(call "$staff" "/staff/queue/$b" -X DELETE)" 204
+same "$(call "$staff" /staff/days/2027-01-07)" 200
+has '"returned_after_posting":{"count":1,"amount":40.00}'
 
 kill -TERM "$server"
 wait "$server" || fail "the server didn't stop cleanly"
