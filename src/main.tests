@@ -2,7 +2,7 @@
 import server/access_test { Customer }
 import server/request_search
 import server/scenarios
-import ./helpers { good, new_member, log_in, teller, unendorsed, with_key, with_server }
+import ./helpers { good, new_member, log_in, send_back, teller, unendorsed, with_key, with_server }
 
 with scenarios
 
@@ -16,9 +16,18 @@ fn set_up_customer(name: Str) -> Customer {
   }
 
   _ = unendorsed("30").deposit(member)
+
+  // One of these is posted before it's returned, and the other isn't.
+  staff = teller()
+  (posted, waiting) =
+    (good("40").deposit(member).text_at("id"), good("50").deposit(member).text_at("id"))
+  _ = staff.delete("/staff/queue/{posted}?allow_duplicate=true")
+  _ = send_back(staff, posted, "other", "a note for {name}")
+  _ = send_back(staff, waiting, "not_endorsed")
+  _ = staff.get("/staff/days/2027-03-01")
   Customer {
     people: [member],
-    staff: [teller()],
+    staff: [staff],
     staff_only: ["/staff/*"],
     leavers: [(spare, spare.new_request("POST", "/logout", ""))],
   }

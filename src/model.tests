@@ -1,11 +1,11 @@
 // Runs generated actions on the server and on a plain list of items, and compares the replies, the
-// mail, the totals and the queue after each. The model is written from SPEC.md and NOTES.md, and
-// calls none of the server's code.
+// mail, the totals, the queue and the days after each. The model is written from SPEC.md and
+// NOTES.md, and calls none of the server's code.
 import time
 import server/scenarios {
   Checkpoint, Reply, TestClient, checkpoint, kill, last_as_reply, move_clock, start, wait,
 }
-import ./helpers { Check, new_member, outcome, teller, with_settings }
+import ./helpers { Check, day_figures, new_member, outcome, send_back, teller, with_settings }
 
 with scenarios
 
@@ -49,6 +49,7 @@ type Action =
   | set_limit(Member, Limit)
   | post(u8)
   | post_anyway(u8)
+  | send_back(u8)
   | pause(Pause)
   | crash
 
@@ -70,7 +71,10 @@ data Acceptance {
   day: Int,
   at: Text,
   is_posted: Bool = false,
+  is_returned: Bool = false,
 }
+
+fn Acceptance.is_waiting(self) -> Bool { not @is_posted and not @is_returned }
 
 data Model {
   staff: TestClient,
@@ -95,7 +99,8 @@ fn date_of(day: Int) -> Text {
 }
 
 fn Model.used_today(self, member: Member) -> Int {
-  @accepted.filter(it => it.member == member and it.day == @business_day()).sum(it => it.dollars)
+  today = @accepted.filter(it => it.member == member and it.day == @business_day())
+  today.filter(it => it.is_posted or not it.is_returned).sum(it => it.dollars)
 }
 
 fn Form.check(self) -> Check {
@@ -148,13 +153,15 @@ fn Model.refusal(self, item: ModelItem) -> Text? {
 
 fn Model.post(edit self, id: Str, allows_duplicate: Bool) {
   reply = @staff.delete("/staff/queue/{id}?allow_duplicate={allows_duplicate}")
-  at = @accepted.find_where(it => it.id == id and not it.is_posted) else {
+  at = @accepted.find_where(it => it.id == id and it.is_waiting()) else {
     expect reply.status() == 404
     return
   }
 
   // Every check here has the same account line.
-  rivals = @accepted.filter(it => it.is_posted and it.dollars == @accepted[at].dollars)
+  rivals = @accepted.filter(
+    it => it.is_posted and not it.is_returned and it.dollars == @accepted[at].dollars
+  )
   if rivals.is_empty() or allows_duplicate {
     expect reply.status() == 204
     @accepted[at].is_posted = true
@@ -163,7 +170,26 @@ fn Model.post(edit self, id: Str, allows_duplicate: Bool) {
   }
 }
 
-// Returns whether the action made a decision.
+// Returns whether the item was returned.
+fn Model.send_back(edit self, item: ModelItem, since: Checkpoint) -> Bool {
+  reply = send_back(@staff, item.id, "unpaid")
+  at = @accepted.find_where(it => it.id == item.id and not it.is_returned) else {
+    code = if item.is_accepted { "already_returned" } else { "not_accepted" }
+    expect reply.status() == 409 and reply.text_at("error") == code
+    return false
+  }
+
+  expect reply.status() == 200 and outcome(reply) == "returned"
+  @accepted[at].is_returned = true
+
+  wait(2s)
+  letter = last_as_reply(since.outgoing_calls("MAIL {item.member}@example.com"))
+  expect letter.header("subject") == "Your deposit of ${@accepted[at].dollars}.00 was returned"
+  expect letter.contains(item.id)
+  true
+}
+
+// Returns whether the action calls for a mail.
 fn Model.act(edit self, action: Action, since: Checkpoint) -> Bool {
   match action {
     :deposit(member, form) => {
@@ -209,6 +235,7 @@ fn Model.act(edit self, action: Action, since: Checkpoint) -> Bool {
     }
     :post(back) => if @pick(back) is some(at) { @post(@items[at].id, false) }
     :post_anyway(back) => if @pick(back) is some(at) { @post(@items[at].id, true) }
+    :send_back(back) => if @pick(back) is some(at) { return @send_back(@items[at], since) }
     :pause(pause) => {
       move_clock(1h * pause.hours)
       @hour += pause.hours
@@ -231,17 +258,28 @@ fn Model.compare_member(self, member: Member) {
   expect listed.int_at("items.size") == own.size
   for i, item in own.reversed() {
     expect listed.text_at("items.{i}.id") == item.id
-    expect (listed.text_at("items.{i}.status") == "accepted") == item.is_accepted
     expect (listed.json_at("items.{i}.correction") != "null") == item.is_corrected
     expect (listed.json_at("items.{i}.correctable_until") != "null") == (@refusal(item) is none)
 
     acceptance = @accepted.first_where(it => it.id == item.id)
     expect (listed.json_at("items.{i}.posted") != "null") == (acceptance?.is_posted == true)
+
+    is_returned = acceptance?.is_returned == true
+    status = if is_returned {
+      "returned"
+    } else if item.is_accepted {
+      "accepted"
+    } else {
+      "rejected"
+    }
+
+    expect listed.text_at("items.{i}.status") == status
+    expect (listed.json_at("items.{i}.returned") != "null") == is_returned
   }
 }
 
 fn Model.compare_queue(self) {
-  (waiting, queue) = (@accepted.filter(it => not it.is_posted), @staff.get("/staff/queue"))
+  (waiting, queue) = (@accepted.filter(it => it.is_waiting()), @staff.get("/staff/queue"))
   expect queue.int_at("items.size") == waiting.size
   for i, entry in waiting {
     expect queue.text_at("items.{i}.id") == entry.id
@@ -257,17 +295,34 @@ fn Model.compare_queue(self) {
   }
 }
 
+fn Model.compare_day(self, day: Int) {
+  all = @accepted.filter(it => it.day == day)
+  groups = [
+    all,
+    all.filter(it => it.is_waiting()),
+    all.filter(it => it.is_posted and not it.is_returned),
+    all.filter(it => it.is_returned and not it.is_posted),
+    all.filter(it => it.is_returned and it.is_posted),
+  ]
+
+  figures = groups.map(group => "{group.size} {group.sum(it => it.dollars)}.00")
+  expect day_figures(@staff, date_of(day)) == figures.join(", ")
+}
+
 fn play(actions: [Action], cap: Cap) {
   with_settings(["CORRECTION_WINDOW={window_hours}h", "DAILY_ITEMS={cap.items}"], () => {
     clients = Member.all.map(member => new_member(member.name, "{first_limit}"))
     var model = Model { staff: teller(), clients, cap }
     for action in actions {
       since = checkpoint()
-      has_decided = model.act(action, since)
+      is_mailed = model.act(action, since)
       wait(2s)
-      expect since.outgoing_calls("MAIL").size == if has_decided { 1 } else { 0 }
+      expect since.outgoing_calls("MAIL").size == if is_mailed { 1 } else { 0 }
       for member in Member.all { model.compare_member(member) }
       model.compare_queue()
+      for day in Set.of(model.accepted.map(it => it.day) + [model.business_day()]) {
+        model.compare_day(day)
+      }
     }
   })
 }
@@ -295,6 +350,9 @@ test "the server agrees with the list through a busy week" {
     :post(1),
     :post(3),
     :post_anyway(3),
+    :send_back(0),
+    :send_back(1),
+    :send_back(1),
     :pause(:to_midnight),
     :correct(0, :large),
     :pause(:long),
@@ -306,6 +364,12 @@ test "the server agrees with the list through a busy week" {
     :deposit(:bo, :small),
     :set_limit(:bo, :high),
     :correct(0, :small),
+    :deposit(:bo, :large),
+    :send_back(0),
+    :post(0),
+    :send_back(3),
+    :deposit(:bo, :large),
+    :post(0),
   ]
 
   play(actions, each(Cap.all))

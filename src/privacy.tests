@@ -1,13 +1,20 @@
 // The proofs in privacy.stet stop short of the handlers, so this tests the whole server.
 import server/scenarios { Reply, TestClient, anonymous }
 import server/two_worlds
-import ./helpers { good, new_member, teller, unendorsed, with_key, with_server }
+import ./helpers { good, new_member, send_back, teller, unendorsed, with_key, with_server }
 
 with scenarios
 
-type Secret = acceptance | rejection | accepted_correction | rejected_correction | lower_limit
+type Secret =
+  | acceptance
+  | rejection
+  | accepted_correction
+  | rejected_correction
+  | lower_limit
+  | posting
+  | return_to_member
 
-fn Secret.make(self, ann: TestClient, rejected_id: Str) -> Reply {
+fn Secret.make(self, ann: TestClient, rejected_id: Str, accepted_id: Str) -> Reply {
   match self {
     :acceptance => good("60").deposit(with_key(ann, "k"))
     :rejection => unendorsed("60").deposit(with_key(ann, "k"))
@@ -17,6 +24,8 @@ fn Secret.make(self, ann: TestClient, rejected_id: Str) -> Reply {
       id = ann.get("/me").text_at("id")
       teller().put("/staff/members/{id}/limit", `{"daily_limit":0}`)
     }
+    :posting => teller().delete("/staff/queue/{accepted_id}")
+    :return_to_member => send_back(teller(), accepted_id, "other", "a private note")
   }
 }
 
@@ -28,8 +37,13 @@ test "no other member can tell what became of Ann's checks, or of her limit" {
   two_worlds.run(with_server, worlds => {
     (ann, bo) = (new_member("ann", "100"), new_member("bo", "100"))
     anns_id = unendorsed("10").deposit(ann).text_at("id")
+    accepted_id = good("40").deposit(ann).text_at("id")
     bos_id = unendorsed("10").deposit(bo).text_at("id")
-    _ = worlds.secretly(owner: ann, outsiders: [bo, anonymous()], () => secret.make(ann, anns_id))
+    _ = worlds.secretly(
+      owner: ann,
+      outsiders: [bo, anonymous()],
+      () => secret.make(ann, anns_id, accepted_id),
+    )
 
     // Bo probes with Ann's item, her check and her key, and goes up to his own limit and past it.
     _ = good("60").correct(bo, anns_id)
