@@ -1,5 +1,6 @@
 #!/bin/sh
 # A member who has made 50,000 items, and so keeps 100,000 images, can still correct and deposit.
+# Staff can still post and return those items, which are all for one check, and balance their day.
 set -e
 . "$(dirname "$0")/helpers.sh"
 
@@ -22,6 +23,9 @@ form_type='content-type: multipart/form-data; boundary=b'
 upload() { call "$ann" "$1" -H "$form_type" --data-binary "@$2"; }
 
 export DAILY_ITEMS=100000
+
+# So that the business day doesn't change, even if this runs past midnight.
+export HOLIDAYS="$(date -u +%F),$(date -u -d tomorrow +%F)"
 start
 enroll_ann 100000
 
@@ -32,6 +36,17 @@ same "$(grep -c 201 statuses)" 49999
 same "$(upload /deposits unendorsed) $(field status)" '201 rejected'
 same "$(upload "/deposits/$(field id)/correction" good) $(field status)" '200 accepted'
 same "$(upload /deposits good) $(field status)" '201 accepted'
+
+last=$(field id) day=$(field business_day)
+same "$(call "$staff" '/staff/queue?limit=1')" 200
+first=$(field id) member=$(field member_id)
+same "$(call "$staff" "/staff/queue/$last" -X DELETE)" 204
+same "$(call "$staff" "/staff/queue/$first" -X DELETE) $(field error)" '409 check_already_posted'
+same "$(call "$staff" "/staff/deposits/$first/return" -d '{"reason":"duplicate"}')" 200
+same "$(call "$staff" "/staff/members/$member/deposits?limit=200")" 200
+has "$last"
+same "$(call "$staff" "/staff/days/$day")" 200
+has '"accepted":{"count":50001,"amount":50001.00},"waiting":{"count":49999,"amount":49999.00}'
 
 kill -TERM "$server"
 wait "$server" || fail "the server didn't stop cleanly"
