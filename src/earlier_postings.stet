@@ -9,8 +9,6 @@ const items_per_change = 2000
 pub fn mark_all() {
   ids = database.state().unmarked_postings()
   for batch in ids.chunks(items_per_change) {
-    database.change(rules.no_caller(), (state, _) => {
-      for id in batch { state.mark_earlier_posting(id) }
-    })
+    database.change(rules.no_caller(), (state, _) => state.mark_earlier_postings(batch))
   }
 }

@@ -52,10 +52,30 @@ pub fn State.unmarked_postings(self) -> List<Text> {
   seem_to_wait.filter(id => not @queue.has(id))
 }
 
-pub fn State.mark_earlier_posting(edit self, id: Str) {
-  var item = @items.get(id) else panic("no item is ever removed")
-  if @queue.has(id) or not item.is_waiting() { panic("it's one of `unmarked_postings`") }
+pub fn State.mark_earlier_postings(edit self, ids: [Text]) {
+  for id in ids {
+    invariant every other: Text {
+      identical(@items.row(other), (old @items).row(other))
+        or ((old @items).row(other) is some(was)
+          and was.is_waiting()
+          and not @queue.has(other)
+          and identical(@items.row(other), some(Item { ..was, posted: Posting { stamp: none } })))
+    }
 
-  item.posted = Posting { stamp: none }
-  @items.put(id, item)
+    invariant every total: (Text, Date) {
+      @items.sum_change(old @items, item => {
+        if (item.member_id, item.latest().business_day) == total {
+          item.counted_amount().units
+        } else {
+          0
+        }
+      }) == 0
+    }
+
+    var item = @items.get(id) else panic("no item is ever removed")
+    if @queue.has(id) or not item.is_waiting() { panic("it's one of `unmarked_postings`") }
+
+    item.posted = Posting { stamp: none }
+    @items.put(id, item)
+  }
 }

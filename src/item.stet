@@ -59,7 +59,7 @@ pub data Item {
   correction: Attempt? = none,
   posted: Posting? = none,
   returned: Return? = none,
-}
+} where (posted is none and returned is none) or (correction else original).is_accepted()
 
 // The attempt whose decision stands.
 pub fn Item.latest(self) -> read Attempt {

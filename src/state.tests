@@ -1,6 +1,8 @@
 // These tests break each rule in `State.rules` on purpose. The routes never do, so nothing else
 // would notice if a rule were weakened or removed.
 import settings
+import sim
+import tasks
 import zone { Zone }
 import server/attachments { fake_file }
 import ./calendar { Calendar }
@@ -252,7 +254,6 @@ fn broken_by_staff(make_edit: fn(edit State)) -> Text? {
 test "only staff post an item, once, and under their own stamp" {
   rule = "only staff post an item, once, and under their own stamp"
   expect broken_by_staff(it => it.force_post("good")) is none
-  expect broken_by_staff(it => it.force_post("bad")) == rule
   expect broken_by_staff(it => it.force_post("good", none)) == rule
   forged =
     each(Stamp { ..tellers_stamp, teller_id: "other" }, Stamp { ..tellers_stamp, at: noon + 1ms })
@@ -281,7 +282,7 @@ test "a check is posted twice only if the teller allows it" {
 
   // An earlier release may have posted both.
   state.queue.remove("new")
-  expect broken_rule(state, as_member(""), it => it.mark_earlier_posting("new")) is none
+  expect broken_rule(state, as_member(""), it => it.mark_earlier_postings(["new"])) is none
 }
 
 fn State.force_return(edit self, id: Str, stamp: Stamp = tellers_stamp) {
@@ -300,13 +301,26 @@ test "only staff return an item, for good, and under their own stamp" {
   expect broken_rule(state, as_staff(), it => it.force_return("good")) is none
   expect broken_rule(state, as_staff(), it => it.force_return("good", forged)) == rule
   expect broken_rule(state, as_member("ann"), it => it.force_return("good", by_ann)) == rule
-  expect broken_rule(state, as_staff(), it => it.force_return("bad")) == rule
 
   state.force_return("good", forged)
   expect broken_rule(state, as_staff(), it => it.force_return("good")) == rule
   expect broken_rule(state, as_staff(), it => {
     expect it.items.update("good", item => { item.returned = none })
   }) == rule
+}
+
+test "the type of an item rules out a rejected one that's posted or returned" {
+  sim.allow_panics(1)
+  (id, is_posting) = (each("good", "bad"), each(true, false))
+  was_made = tasks.isolated(() => {
+    var state = ann_at_noon()
+    if is_posting { state.force_post(id) } else { state.force_return(id) }
+    true
+  }) catch tasks.StopReport(_) {
+    false
+  }
+
+  expect was_made == (id == "good")
 }
 
 test "a returned item isn't queued or posted again, and frees the limit once at most" {
@@ -335,11 +349,11 @@ test "what an earlier release took off the queue is marked as posted, with no st
   state.force_accept(upload_of(1))
   state.queue.remove("good")
   expect state.unmarked_postings() == ["good"]
-  expect broken_rule(state, as_member(""), it => it.mark_earlier_posting("good")) is none
+  expect broken_rule(state, as_member(""), it => it.mark_earlier_postings(["good"])) is none
   expect broken_rule(state, as_staff(), it => it.force_post("good"))
     == "only staff post an item, once, and under their own stamp"
 
-  state.mark_earlier_posting("good")
+  state.mark_earlier_postings(["good"])
   expect state.unmarked_postings().is_empty()
 }
 
