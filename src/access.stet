@@ -63,6 +63,12 @@ pub fn State.items_for_staff(
   member_id: Str,
   wanted: WantedPage,
 ) -> store.Page<(Text, Item)> {
+  claim if succeeds {
+    every listed in result.items {
+      listed.1.member_id == member_id and @items.row(listed.0) == listed.1
+    }
+  }
+
   if not @is_enrolled(member_id) { fail error.not_found() }
   @items_of(member_id, wanted)
 }

@@ -63,8 +63,8 @@ pub data Item {
 
 // The attempt whose decision stands.
 pub fn Item.latest(self) -> read Attempt {
-  // The code and the rules both call this and the next two, so only their own claims would notice a
-  // slip in one.
+  // The code and the rules both call this and the next three, so only their own claims would notice
+  // a slip in one.
   claim result == (@correction else @original)
 
   if @correction is some(correction) { correction } else { @original }
@@ -82,6 +82,13 @@ pub type Standing = waiting | posted | returned_before_posting | returned_after_
 
 // Returns none for an item that's rejected.
 pub fn Item.standing(self) -> Standing? {
+  claim (result is none) == not @is_accepted()
+  claim if result is some(standing) {
+    (standing is :posted | :returned_after_posting) == (@posted is not none)
+      and (standing is :returned_before_posting | :returned_after_posting)
+        == (@returned is not none)
+  }
+
   if not @is_accepted() { return none }
   match (@posted, @returned) {
     (none, none) => :waiting

@@ -39,6 +39,8 @@ pub ItemView is Json { writes_null = true }
 
 // The item as its member sees it, which names no teller.
 pub fn ItemView.new(id: Str, item: Item, now: Moment) -> ItemView {
+  claim result.posted?.by is none and result.returned?.by is none
+
   ItemView {
     id,
     status: status_of(item),
