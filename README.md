@@ -2,7 +2,8 @@
 
 An HTTP service to which a credit union's members upload photographs of checks. It queues good items
 for posting, rejects the others with every reason, allows a rejected item one correction, and mails
-the member at each decision. It keeps its data and the images in one folder.
+the member at each decision. Staff record that an item was posted or return it to its member, and
+balance each business day. It keeps its data and the images in one folder.
 
 ## Running it
 
@@ -29,6 +30,10 @@ Items and images are kept for good, so watch the disk and the memory: when eithe
 uploads get 507. An item takes about 1.3 KB of memory, and up to 40 MiB of disk with its correction.
 A backup from before someone was shut out would let them back in, so keep them in `FORMER_STAFF`.
 
+**Upgrading from a release that didn't record postings.** The first start marks every item that was
+taken off the queue as posted, which takes a few seconds for each 100,000, and needs room on the disk
+to save them again. Once any item is marked, posted or returned, going back takes a backup.
+
 Staff log in and enroll a member. Each login's reply has a `token`, which is `$STAFF` or `$ANN` here.
 
     curl 127.0.0.1:8080/login --json '{"name": "teller@example.com", "password": "a long password"}'
@@ -47,6 +52,20 @@ The reply is the item. Its `status` is `accepted` or `rejected`, and `correctabl
 while it may be corrected. `original` and `correction` each have an upload's amounts and its
 `reasons`, whose codes are `missing_endorsement`, `amount_mismatch` and `over_daily_limit`.
 
+Staff then post an accepted item, or return it. They can also return one that's posted.
+
+    curl -X DELETE 127.0.0.1:8080/staff/queue/$ID -H "Authorization: Bearer $STAFF"
+    curl 127.0.0.1:8080/staff/deposits/$ID/return -H "Authorization: Bearer $STAFF" \
+      --json '{"reason": "unreadable_image", "note": "The front is blurred."}'
+
+The `reason` is `duplicate`, `unreadable_image`, `not_endorsed`, `unpaid` or `other`. The `note` has up
+to 500 characters, and `other` needs one that isn't blank. The member is mailed, and the item's
+`status` is `returned` for good. If it wasn't posted, it stops counting toward their limit.
+
+An item's `posted` and `returned` are null until that happens. Each then has `at` and `by`, and
+`returned` has its `reason` and `note`. `by` is the teller's address, and is null for a member. For an
+earlier release's posting, both `at` and `by` are null.
+
 **The capture record is trusted.** The service doesn't read the images, and nothing signs the record.
 So a member who bypasses the app can forge it, and have a check accepted with any amount within their
 limit, endorsed or not. The images are kept for staff to look at.
@@ -63,9 +82,12 @@ limit, endorsed or not. The images are kept for staff to look at.
 | `GET /me` | member | Shows their limit, and how much of it is used |
 | `POST /staff/members` | staff | Enrolls a member |
 | `GET /staff/members?email=` | staff | Finds a member |
+| `GET /staff/members/:id/deposits` | staff | Lists a member's items, newest first |
 | `PUT /staff/members/:id/limit` | staff | Sets their `daily_limit` |
 | `GET /staff/queue` | staff | Lists the items to post, oldest first, each with its `member_id`, its `member_email` and any `possible_duplicate_of` |
-| `DELETE /staff/queue/:id` | staff | Takes an item off the queue once it's dealt with |
+| `DELETE /staff/queue/:id` | staff | Records that an item was posted, and takes it off the queue. If another item of its check is posted and not returned, it's refused with 409 `check_already_posted`, unless `?allow_duplicate=true` |
+| `POST /staff/deposits/:id/return` | staff | Returns an item that's waiting or posted. It's refused with 409 `not_accepted` or `already_returned` |
+| `GET /staff/days/:date` | staff | Gives the `count` and `amount` of all that was ever `accepted` for a business day, and of what's now `waiting`, `posted`, `returned_before_posting` and `returned_after_posting` |
 | `POST /login`, `/logout`, `/forgot`, `/password` | anyone | Sessions and passwords. `/forgot` mails a new code to `name` |
 | `GET /healthz` | anyone | Answers 200 while the server is up |
 
@@ -81,16 +103,22 @@ trust the capture record, the machine's clock and the time zone's data.
 **Proved for every route,** and checked again at each change to the data:
 - An accepted item's keyed amount equals its read amount, and its record says that it's endorsed.
 - A rejection has every reason that applies, and no other.
-- An item changes only by one correction, which its own member makes after a rejection and before
-  its window ends. That's the window that was set when the item was made. An accepted item never
-  changes, and no item is removed.
+- An item's uploads and decisions change only by one correction, which its own member makes after a
+  rejection and before its window ends. That's the window that was set when the item was made. An
+  accepted item's never change, and no item is removed.
 - A decision has the time at which it was saved. It counts toward the first business day that hadn't
   ended by then, going by the zone, the cutoff and the holidays.
-- Each member's total for a business day is the sum of the items accepted for that day, and nothing
-  is accepted that would take it past their limit at that time. Only staff set a limit.
+- Each member's total for a business day is the sum of the items accepted for that day, leaving out
+  only those returned before posting. Nothing is accepted that would take it past their limit at that
+  time. Only staff set a limit.
 - No item is made that would give its member more than `DAILY_ITEMS` new ones for that business day.
 - An item is queued when it's accepted and at no other time, under its time of acceptance, and only
-  staff take it off.
+  staff take it off. It leaves the queue just when it's posted or returned.
+- Only staff post or return an item, and that's saved with who they are and when. Neither is ever
+  changed or undone. A returned item is never queued or posted again, so it frees its amount once at
+  most. A posting has no teller only if its item had left the queue already.
+- A check isn't posted while another item of it is posted and not returned, unless the posting says
+  that its teller allowed it. Which items count as one check is only tested.
 
 These are about changes, so they say nothing of rows that an earlier version saved.
 
@@ -103,25 +131,36 @@ and sends back what they return, is only tested.
 - A member is shown their own limit, and their own total for the day that's asked about.
 - The queue lists only items that are waiting, each as it was saved. That it leaves none out, and
   keeps them in order, is only tested.
+- A queued item is posted whenever its teller allows a duplicate, or no other item of its check stands
+  posted. Otherwise a refusal for a duplicate names an item that does. An accepted item is returned
+  whenever it hasn't been already, with the reason and the note that were given. A refused posting or
+  return changes nothing. These three leave out data whose queue or totals disagree with its items,
+  where the request may get 500.
+- Each item that was ever accepted for a day is in exactly one of its four groups, and no other item
+  is in any. Each group has its items' exact count and amount, and the four add up to `accepted`.
+- The view of an item that's made for members names no teller.
 - An upload under a key that its member has used is never taken as new. It counts as a resend just
   when it goes to the same place, with the same amount, record and hashes of both images.
 - An item is shown to its member and to staff, and to nobody else.
 - What a member is told when they ask for an item or their limit, deposit, correct or resend doesn't
   depend on anyone else's items, totals or limit. That includes refusals, but not how long a reply
   takes or how a new id is made.
-- A member's list has only their own items. That its order and pages give nothing away is only tested.
+- A member's list has only their own items, whether they or staff ask. That its order and pages give nothing away is only tested.
 
 **Proved of startup:** the store is opened with no quota on the number or the size of images. No
-request is answered until the step that shuts out former staff has succeeded. That this step finds
-the right accounts and keeps them out is only tested, though the program doesn't compile if any code
-enables an account again.
+request is answered until the step that shuts out former staff has succeeded. That this step finds the
+right accounts and keeps them out is only tested, though the program doesn't compile if any code
+enables an account again. Nor is a request answered until earlier releases' postings have been marked.
+That step is proved to find just the accepted items that are off the queue with no record, and to mark
+each batch that it's given. That its batches cover them all is only tested.
 
-**Checked at each change, and not proved:** a change that decides leaves mail waiting for that member.
-The mail is added to every such change, whichever route made it. A try at sending it is proved to
-count as done only if the relay took it. That there's one for each decision, what it says and that
-it's retried are only tested.
+**Checked at each change, and not proved:** a change that decides or returns leaves mail waiting for
+that member. The mail is added to every such change, whichever route made it. A try at sending it is
+proved to count as done only if the relay took it. That there's one for each decision and return, what
+it says and that it's retried are only tested.
 
 **Only tested:** reading the form, its key and the settings, signing in, keeping and sending images,
-marking duplicates, finding the queue's addresses, and what replies say. The tests include crashes, power losses and requests that
-race. They compare the server with a plain model, and check that no reply to another member or a
-guest shows a member's deposit, rejection, correction or change of limit.
+marking duplicates, checking a return's body, finding addresses, and what replies say. The tests
+include crashes, power losses and requests that race. They compare the server with a plain model, and
+check that no reply to another member or a guest shows a member's deposit, rejection, correction,
+posting, return or change of limit. A script opens data that the last release saved.
