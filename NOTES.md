@@ -2,7 +2,11 @@
 
 ## Open questions
 
-None.
+- Should a member be warned when it was another member who deposited the check before? The ticket for
+  `deposited_before` matches checks as the queue's marks do, and those go across members. But the
+  warning would give away the other member's item, which rule 6 forbids, and even a bare warning would
+  let anyone test whether a check had been deposited. So only a member's own items count. The teller
+  still sees the mark, and posting still refuses the second item.
 
 ## What must always hold
 
@@ -27,6 +31,9 @@ None.
 11. Each item that was ever accepted is in exactly one of its day's four groups, and they add up to
     `accepted`.
 12. Only staff post or return an item, and I'm never shown which teller did.
+13. A warning that my check was deposited before changes no decision, total or posting.
+14. A warning always names a different item of mine, of the same check, which was waiting or posted
+    when this one was accepted. It's settled then, and never changes. A rejected item has none.
 
 ## Other rules that a user would notice
 
@@ -55,6 +62,12 @@ None.
 - A check that's deposited twice is judged like any other, and the queue marks it. Of the items with
   one account line and amount, all but the first to be accepted are marked, even if the clock was set
   back between them. Posting or returning an item changes no mark.
+- `deposited_before` matches checks as the marks do, but only among the member's own items, even when
+  staff ask. Of those that are waiting or posted, it names the one with the earliest time of
+  acceptance. If the clock was set back, that time can be after the new item's own.
+- Items that earlier releases accepted have no warning, but a new item's warning can name one.
+- The mail for an acceptance with a warning has one more paragraph, with the earlier item's time and
+  reference. It's sent as it was settled, even if that item has been returned since.
 - Posting matches checks as the marks do, across all members. It sends no mail, and the status stays
   `accepted`. An item that isn't waiting gets 404, even if its check is posted.
 - Every item that an earlier release took off the queue counts as posted, with no time and no teller.
