@@ -150,7 +150,17 @@ fn State.decide(self, tx: Tx, upload: Upload, business_day: Date) -> Attempt {
     else fail error.forbidden("Only an enrolled member can deposit.", code: "not_enrolled")
   left_today = account.daily_limit - @accepted_on(tx.user_id, business_day)
   reasons = decision.reasons_to_reject(upload.keyed, upload.capture, left_today)
-  Attempt { upload, decided_at: tx.now, business_day, reasons }
+  deposited_before = if reasons.is_empty() { @earlier_item(tx.user_id, upload) } else { none }
+  Attempt { upload, decided_at: tx.now, business_day, reasons, deposited_before }
+}
+
+// Of the member's items for this check that are waiting or posted, the one that was accepted
+// earliest. Unlike the queue's marks, it leaves out other members' items, since the member sees it.
+fn State.earlier_item(self, member_id: Text, upload: Upload) -> EarlierItem? {
+  (digits, cents) = upload.check_identity()
+  same_check = @items.all_by(it => it.unreturned_check).under((member_id, digits, cents))
+  (id, item) = try same_check.limit(1).to_list().first()
+  EarlierItem { id, accepted_at: item.latest().decided_at }
 }
 
 spec fn State.has_room(self, member_id: Str, upload: Upload, business_day: Date) -> Bool {

@@ -31,8 +31,18 @@ pub fn Upload.check_identity(self) -> (Text, Int) {
   (digits, @capture.read_amount.units)
 }
 
+// Another item of the same member and the same check.
+pub data EarlierItem { id: Text, accepted_at: Moment }
+
 // An upload, and the decision on it. It was accepted if there are no reasons to reject it.
-pub data Attempt { upload: Upload, decided_at: Moment, business_day: Date, reasons: List<Reason> }
+// `deposited_before` is only a warning to the member, and only an acceptance has one.
+pub data Attempt {
+  upload: Upload,
+  decided_at: Moment,
+  business_day: Date,
+  reasons: List<Reason>,
+  deposited_before: EarlierItem? = none,
+}
 
 pub fn Attempt.is_accepted(self) -> Bool { @reasons.is_empty() }
 

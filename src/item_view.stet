@@ -3,7 +3,7 @@ import json { Json }
 import time { Date }
 import server/members { Members }
 import ./decision { Capture, Reason }
-import ./item { Attempt, Item, ReturnReason, Stamp }
+import ./item { Attempt, EarlierItem, Item, ReturnReason, Stamp }
 import ./money { Amount }
 
 pub type Status = accepted | rejected | returned
@@ -33,6 +33,7 @@ pub data ItemView {
   correction: AttemptView?,
   posted: PostingView?,
   returned: ReturnView?,
+  deposited_before: EarlierItem?,
 }
 
 pub ItemView is Json { writes_null = true }
@@ -51,6 +52,7 @@ pub fn ItemView.new(id: Str, item: Item, now: Moment) -> ItemView {
     returned: item.returned.map(it => {
       ReturnView { at: it.stamp.at, by: none, reason: it.reason, note: it.note }
     }),
+    deposited_before: item.latest().deposited_before,
   }
 }
 

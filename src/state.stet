@@ -12,7 +12,7 @@ import server/saved_state { Tx }
 import server/store
 import ./decision
 import ./item {
-  Attempt, Item, Note, Posting, Refusal, Return, ReturnReason, Stamp, Standing, Upload,
+  Attempt, EarlierItem, Item, Note, Posting, Refusal, Return, ReturnReason, Stamp, Standing, Upload,
 }
 import ./money { Amount, Usd }
 import ./paging { WantedPage }
@@ -30,6 +30,9 @@ pub data ItemIndexes {
   accepted_check: store.Index<(Text, Int, Moment)>,  // by `check_identity` and time of acceptance
   standing: store.Index<(Int, Date)>,                // by `Standing` and business day
   posted_check: store.Index<(Text, Int)>,            // by `check_identity`, while it stands posted
+
+  // By member id, `check_identity` and time of acceptance, while it's waiting or posted.
+  unreturned_check: store.Index<(Text, Text, Int, Moment)>,
 }
 
 pub ItemIndexes is store.Indexes<Text, Item> {
@@ -44,6 +47,9 @@ pub ItemIndexes is store.Indexes<Text, Item> {
       (digits, cents) = item.latest().upload.check_identity()
       @accepted_check.add((digits, cents, item.latest().decided_at))
       if standing == :posted { @posted_check.add((digits, cents)) }
+      if standing is :waiting | :posted {
+        @unreturned_check.add((item.member_id, digits, cents, item.latest().decided_at))
+      }
     }
   }
 }

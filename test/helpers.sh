@@ -6,7 +6,9 @@ export STAFF_EMAIL=teller@example.com STAFF_PASSWORD='teller password'
 fail() { echo "failed: $1" >&2; tail -n 20 log >&2; exit 1; }
 same() { [ "$1" = "$2" ] || fail "expected $2, but got $1"; }
 has() { grep -qF "$1" reply || fail "expected $1 in $(cat reply)"; }
-field() { sed -n "s/.*\"$1\":\"\([^\"]*\)\".*/\1/p" reply; }
+
+# Prints the first field with this name, so an item's `id` is its own and not its warning's.
+field() { grep -o "\"$1\":\"[^\"]*" reply | head -n 1 | cut -d '"' -f 4; }
 
 # Waits up to 30 seconds for a command to succeed.
 eventually() {
