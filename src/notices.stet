@@ -5,7 +5,7 @@ import smtp
 import zone { Zone }
 import server/jobs
 import server/mail
-import ./item { Item, ReturnReason }
+import ./item { EarlierItem, Item, ReturnReason }
 import ./policy
 import ./state { Notice, database }
 
@@ -69,8 +69,15 @@ fn write_letter(notice: Notice, item: Item, local: Zone) -> Letter {
     }
   )
 
+  if attempt.deposited_before is some(earlier) { paragraphs.push(warning(earlier, local)) }
   paragraphs.push("Reference: {notice.item_id}")
   Letter { subject, text: paragraphs.join("\n\n") }
+}
+
+fn warning(earlier: EarlierItem, local: Zone) -> Text {
+  time = local.format(time_format, earlier.accepted_at)
+  "This looks like a check that was already deposited, on {time}, with the reference {earlier.id}. "
+    + "Please contact us if this was a mistake."
 }
 
 fn write_return_letter(notice: Notice, item: Item, local: Zone) -> Letter {

@@ -64,6 +64,57 @@ test "an accepted correction's mail has its own amount, time and business day" {
   })
 }
 
+const warning_words: Str = "looks like a check that was already deposited"
+
+test "the mail for a check that was deposited before has its earlier time and reference" {
+  with_settings(["TIME_ZONE=America/Chicago"], () => {
+    ann = new_member("ann")
+    var since = checkpoint()
+    a = good("125.40").deposit(ann).text_at("id")
+    expect not only_mail(since).contains(warning_words)
+
+    for _ in 0..2 {
+      wait(1h)
+      since = checkpoint()
+      again = Check { ..good("125.40"), account_line: "t123456780t4455667u1001" }.deposit(ann)
+      letter = only_mail(since)
+      expect letter.header("subject") == "Your deposit of $125.40 was accepted"
+      expect letter.contains(
+        "{warning_words}, on Mon Mar 1, 2027 at 03:00 CST, with the reference {a}."
+      )
+      expect letter.contains("contact us if this was a mistake")
+      expect letter.contains("It's queued for posting")
+        and letter.contains("Reference: {again.text_at("id")}")
+      expect not letter.contains("4455667")
+    }
+  })
+}
+
+test "of an item's mails, only its acceptance's has the warning, however late they go out" {
+  with_server(() => {
+    (ann, staff) = (new_member("ann"), teller())
+    set_peer("smtp", :down)
+    a = unendorsed("60").deposit(ann).text_at("id")
+    b = good("60").deposit(ann).text_at("id")
+    _ = good("60").correct(ann, a)
+    _ = unendorsed("60").deposit(ann)
+    for id in [a, b] {
+      expect send_back(staff, id, "unreadable_image").status() == 200
+    }
+
+    _ = good("60").deposit(ann)
+    power_loss()
+    start([])
+
+    since = checkpoint()
+    set_peer("smtp", :ok)
+    expect becomes_true(15m, () => since.outgoing_calls("MAIL").size == 7)
+    warnings = since.outgoing_calls("MAIL").filter(letter => letter.contains(warning_words))
+    expect warnings.size == 1 and warnings[0].contains("with the reference {b}.")
+    expect warnings[0].header("subject") == "Your corrected deposit of $60.00 was accepted"
+  })
+}
+
 test "a return is mailed with its amount, reference, reason and note, and says what to do" {
   (reason, words, can_resend) = each(
     ("duplicate", "deposited already", false),
