@@ -1,6 +1,7 @@
 // Runs generated actions on the server and on a plain list of items, and compares the replies, the
 // mail, the totals, the queue and the days after each. The model is written from SPEC.md and
 // NOTES.md, and calls none of the server's code.
+import json
 import time
 import server/scenarios {
   Checkpoint, Reply, TestClient, checkpoint, kill, last_as_reply, move_clock, start, wait,
@@ -70,6 +71,7 @@ data Acceptance {
   dollars: Int,
   day: Int,
   at: Text,
+  warning: Text,  // `deposited_before`, as JSON
   is_posted: Bool = false,
   is_returned: Bool = false,
 }
@@ -132,9 +134,20 @@ fn Model.decide(
   expect letter.contains(id)
     and letter.contains("business day {date_of(day)}") == reasons.is_empty()
 
+  // Every check here has the same account line, and the clock only goes forward.
+  earlier = @accepted.first_where(it => {
+    reasons.is_empty() and it.member == member and it.dollars == form.keyed and not it.is_returned
+  })
+
+  warning =
+    earlier.map(it => json.object().put("id", it.id).put("accepted_at", it.at).finish()) else "null"
+  expect reply.json_at("deposited_before") == warning
+  expect letter.contains("already deposited") == (earlier is not none)
+  if earlier is some(named) { expect letter.contains(named.id) }
+
   if reasons.is_empty() {
     at = reply.text_at("{attempt}.decided_at")
-    @accepted.push(Acceptance { id, member, dollars: form.keyed, day, at })
+    @accepted.push(Acceptance { id, member, dollars: form.keyed, day, at, warning })
   }
 
   reasons.is_empty()
@@ -263,6 +276,7 @@ fn Model.compare_member(self, member: Member) {
 
     acceptance = @accepted.first_where(it => it.id == item.id)
     expect (listed.json_at("items.{i}.posted") != "null") == (acceptance?.is_posted == true)
+    expect listed.json_at("items.{i}.deposited_before") == (acceptance?.warning else "null")
 
     is_returned = acceptance?.is_returned == true
     status = if is_returned {
