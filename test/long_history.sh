@@ -1,5 +1,6 @@
 #!/bin/sh
 # A member who has made 50,000 items, and so keeps 100,000 images, can still correct and deposit.
+# They're warned of the first of those items.
 # Staff can still post and return those items, which are all for one check, and balance their day.
 set -e
 . "$(dirname "$0")/helpers.sh"
@@ -38,8 +39,10 @@ same "$(upload "/deposits/$(field id)/correction" good) $(field status)" '200 ac
 same "$(upload /deposits good) $(field status)" '201 accepted'
 
 last=$(field id) day=$(field business_day)
+warning=$(grep -o '"deposited_before":{[^}]*}' reply)
 same "$(call "$staff" '/staff/queue?limit=1')" 200
 first=$(field id) member=$(field member_id)
+same "$warning" "\"deposited_before\":{\"id\":\"$first\",\"accepted_at\":\"$(field accepted_at)\"}"
 same "$(call "$staff" "/staff/queue/$last" -X DELETE)" 204
 same "$(call "$staff" "/staff/queue/$first" -X DELETE) $(field error)" '409 check_already_posted'
 same "$(call "$staff" "/staff/deposits/$first/return" -d '{"reason":"duplicate"}')" 200
