@@ -146,6 +146,13 @@ fn State.decide(self, tx: Tx, upload: Upload, business_day: Date) -> Attempt {
     result.upload == upload and result.business_day == business_day
   }
 
+  // The rules would also hold if nobody were warned, or of a later item than the earliest.
+  claim every id: Text {
+    if succeeds and result.is_accepted() and @time_deposited(id, tx.user_id, upload) is some(time) {
+      result.deposited_before is some(warning) and warning.accepted_at <= time
+    }
+  }
+
   account = @accounts.get(tx.user_id)
     else fail error.forbidden("Only an enrolled member can deposit.", code: "not_enrolled")
   left_today = account.daily_limit - @accepted_on(tx.user_id, business_day)
@@ -157,10 +164,53 @@ fn State.decide(self, tx: Tx, upload: Upload, business_day: Date) -> Attempt {
 // Of the member's items for this check that are waiting or posted, the one that was accepted
 // earliest. Unlike the queue's marks, it leaves out other members' items, since the member sees it.
 fn State.earlier_item(self, member_id: Text, upload: Upload) -> EarlierItem? {
+  claim if result is some(found) {
+    @time_deposited(found.id, member_id, upload) == found.accepted_at
+  }
+
+  // A tie goes by id, so the answer depends on nothing but the member's own items.
+  claim every id: Text {
+    if @time_deposited(id, member_id, upload) is some(time) {
+      result is some(found) and (found.accepted_at, found.id) <= (time, id)
+    }
+  }
+
   (digits, cents) = upload.check_identity()
   same_check = @items.all_by(it => it.unreturned_check).under((member_id, digits, cents))
-  (id, item) = try same_check.limit(1).to_list().first()
-  EarlierItem { id, accepted_at: item.latest().decided_at }
+  ids = same_check.limit(1).keys()
+  prove every other: Text {
+    if @time_deposited(other, member_id, upload) is not none { ids.size > 0 }
+  }
+
+  id = try ids.first()
+  item = @items.get(id) else panic("an index has only the rows of its table")
+  accepted_at = item.latest().decided_at
+  prove @time_deposited(id, member_id, upload) == accepted_at
+  prove every other: Text {
+    if @time_deposited(other, member_id, upload) is some(time) { accepted_at <= time }
+  }
+
+  prove every other: Text {
+    if @items.row(other) is some(rival)
+        and time_deposited(rival, member_id, upload.check_identity()) is some(time) {
+      (accepted_at, id) <= (time, other)
+    }
+  }
+
+  EarlierItem { id, accepted_at }
+}
+
+spec fn State.time_deposited(self, id: Str, member_id: Str, upload: Upload) -> Moment? {
+  time_deposited(try @items.row(id), member_id, upload.check_identity())
+}
+
+// When the item was accepted, if it's this member's, is for this check and hasn't been returned.
+spec fn time_deposited(item: Item, member_id: Str, check: (Text, Int)) -> Moment? {
+  counts = item.member_id == member_id
+    and item.is_accepted()
+    and item.returned is none
+    and item.latest().upload.check_identity() == check
+  if counts { item.latest().decided_at } else { none }
 }
 
 spec fn State.has_room(self, member_id: Str, upload: Upload, business_day: Date) -> Bool {

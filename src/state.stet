@@ -31,12 +31,20 @@ pub data ItemIndexes {
   standing: store.Index<(Int, Date)>,                // by `Standing` and business day
   posted_check: store.Index<(Text, Int)>,            // by `check_identity`, while it stands posted
 
-  // By member id, `check_identity` and time of acceptance, while it's waiting or posted.
-  unreturned_check: store.Index<(Text, Text, Int, Moment)>,
+  // By member id, `check_identity` and time of acceptance, while it's waiting or posted. The item's
+  // id comes last, so that a proof knows the order of a tie.
+  unreturned_check: store.Index<(Text, Text, Int, Moment, Text)>,
 }
 
 pub ItemIndexes is store.Indexes<Text, Item> {
-  fn add_keys(edit self, _id: Text, item: Item) {
+  fn add_keys(edit self, id: Text, item: Item) {
+    // `State.earlier_item` is proved from this.
+    claim every key: (Text, Text, Int, Moment, Text) {
+      @unreturned_check.has(key)
+        == ((old @unreturned_check).has(key)
+          or (key.4 == id and time_deposited(item, key.0, (key.1, key.2)) == key.3))
+    }
+
     @member.add(item.member_id)
     @made_on.add((item.member_id, item.original.business_day))
     if item.original.upload.key is some(key) { @upload_key.add_unique((item.member_id, key)) }
@@ -48,7 +56,7 @@ pub ItemIndexes is store.Indexes<Text, Item> {
       @accepted_check.add((digits, cents, item.latest().decided_at))
       if standing == :posted { @posted_check.add((digits, cents)) }
       if standing is :waiting | :posted {
-        @unreturned_check.add((item.member_id, digits, cents, item.latest().decided_at))
+        @unreturned_check.add((item.member_id, digits, cents, item.latest().decided_at, id))
       }
     }
   }
@@ -221,6 +229,17 @@ pub State is saved_state.Stored {
       tx.keeps_rule("a rejection has every reason that applies, and no other", fairly_rejected)
     proved require kept_fairly_rejected
 
+    // A warning is part of a decision, so the rules above keep it from changing afterward.
+    truly_warned = items.all_changes(before.items, (id, was, now) => {
+      keeps_decisions(was, now) or (now is some(item) and before.bears_out_warning(id, item))
+    })
+
+    kept_truly_warned = tx.keeps_rule(
+      "a warning names its member's other item of that check, which is waiting or posted",
+      truly_warned,
+    )
+    proved require kept_truly_warned
+
     accepted_are_queued = items.all_changes(before.items, (id, was, now) => {
       is_accepted(was) or not is_accepted(now) or queue.has(id)
     })
@@ -334,7 +353,7 @@ fn is_by_caller(stamp: Stamp, tx: Tx) -> Bool {
   tx.role >= staff_role and stamp.teller_id == tx.user_id and stamp.at == tx.now
 }
 
-// These three are written apart from the code that decides, so that a slip there breaks a rule.
+// These four are written apart from the code that decides, so that a slip there breaks a rule.
 fn is_good(upload: Upload) -> Bool {
   upload.capture.endorsement_found and upload.keyed.units == upload.capture.read_amount.units
 }
@@ -354,6 +373,19 @@ fn State.has_true_reasons(self, rejected: Item) -> Bool {
     and reasons.has(:amount_mismatch) == (upload.keyed.units != upload.capture.read_amount.units)
     and reasons.has(:over_daily_limit)
       == (used.units + upload.keyed.units > account.daily_limit.units)
+}
+
+// `self` is the State from before the item was decided.
+fn State.bears_out_warning(self, id: Str, item: Item) -> Bool {
+  warning = item.latest().deposited_before else return true
+  item.is_accepted()
+    and warning.id != id
+    and @items.get(warning.id) is some(earlier)
+    and earlier.member_id == item.member_id
+    and earlier.is_accepted()
+    and earlier.returned is none
+    and earlier.latest().upload.check_identity() == item.latest().upload.check_identity()
+    and earlier.latest().decided_at == warning.accepted_at
 }
 
 fn State.is_within_limit(self, item: Item) -> Bool {

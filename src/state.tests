@@ -191,6 +191,45 @@ test "a rejection has every reason that applies, and no other" {
   expect broken_by_rejecting(worst, Reason.all.filter(other => other != reason)) == rule
 }
 
+const warning_rule: Str =
+  "a warning names its member's other item of that check, which is waiting or posted"
+
+fn warned_of(id: Str, keyed: KeyedAmount, accepted_at: Moment = noon) -> Attempt {
+  Attempt { ..accepted(upload_of(keyed)), deposited_before: EarlierItem { id, accepted_at } }
+}
+
+test "a warning names its member's other item of that check, which is waiting or posted" {
+  var state = ann_at_noon()
+  state.set_daily_limit("bo", 100)
+  for (member, id) in [("bo", "bo's"), ("ann", "returned"), ("ann", "waiting")] {
+    _ = state.deposit(as_member(member), id, upload_of(10), time.date(noon), 1h, 50)
+  }
+
+  _ = state.return_item(as_staff(), "returned", :unpaid, none)
+  for (attempt, is_true) in [
+    (warned_of("waiting", 10), true),
+    (warned_of("waiting", 10, noon + 1ms), false),
+    (warned_of("waiting", 11), false),
+    (warned_of(each("bad", "bo's", "returned", "unknown"), 10), false),
+    (Attempt { ..warned_of("good", 60), reasons: [:over_daily_limit] }, false),
+  ] {
+    broken = broken_rule(state, as_member("ann"), it => {
+      expect it.items.update("bad", item => { item.correction = attempt })
+      it.follow_decision("bad", it.items.get("bad") else panic("it's there"))
+    })
+
+    expect if is_true { broken is none } else { broken == warning_rule }
+  }
+
+  expect broken_by_ann(it => it.force_deposit(warned_of(each("new", "bad"), 10))) == warning_rule
+}
+
+test "a warning isn't added after its acceptance" {
+  expect broken_by_ann(it => {
+    expect it.items.update("good", item => { item.original = warned_of("bad", 60) })
+  }) == "an accepted item's uploads and decisions never change"
+}
+
 test "a correction is taken until the last millisecond of the window" {
   var state = ann_at_noon()
   late = as_member("ann", noon + 1h)
