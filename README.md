@@ -27,12 +27,15 @@ balance each business day. It keeps its data and the images in one folder.
 | `STET_BEHIND_PROXY` | Set it to `https` behind a proxy that adds TLS. Otherwise all callers count as one, and anyone can use up everyone's requests for a new password | none |
 
 Items and images are kept for good, so watch the disk and the memory: when either is full, everyone's
-uploads get 507. An item takes about 1.3 KB of memory, and up to 40 MiB of disk with its correction.
+uploads get 507. An item takes about 1.5 KB of memory, and up to 40 MiB of disk with its correction.
 A backup from before someone was shut out would let them back in, so keep them in `FORMER_STAFF`.
 
 **Upgrading from a release that didn't record postings.** The first start marks every item that was
 taken off the queue as posted, which takes a few seconds for each 100,000, and needs room on the disk
 to save them again. Once any item is marked, posted or returned, going back takes a backup.
+
+**Upgrading from a release that gave no warnings.** Its items stay as they are. Once any new item has
+a `deposited_before`, going back takes a backup.
 
 Staff log in and enroll a member. Each login's reply has a `token`, which is `$STAFF` or `$ANN` here.
 
@@ -51,6 +54,11 @@ The member is mailed a `$CODE`, chooses a password with it, and deposits a check
 The reply is the item. Its `status` is `accepted` or `rejected`, and `correctable_until` is a time
 while it may be corrected. `original` and `correction` each have an upload's amounts and its
 `reasons`, whose codes are `missing_endorsement`, `amount_mismatch` and `over_daily_limit`.
+
+If the member has deposited the same check before, and that item is waiting or posted, an accepted
+item's `deposited_before` has its `id` and `accepted_at`, and the mail warns them. Otherwise it's null.
+Of several, it names the earliest. **Other members' items don't count,** since that would give them
+away, so only the queue's mark shows a check that two members sent.
 
 Staff then post an accepted item, or return it. They can also return one that's posted.
 
@@ -103,6 +111,9 @@ trust the capture record, the machine's clock and the time zone's data.
 **Proved for every route,** and checked again at each change to the data:
 - An accepted item's keyed amount equals its read amount, and its record says that it's endorsed.
 - A rejection has every reason that applies, and no other.
+- Only an acceptance has a warning. It names another of that member's items, of the same check, which
+  was waiting or posted just before, and gives its time of acceptance. It's part of the decision, so it
+  never changes. Which items count as one check is only tested.
 - An item's uploads and decisions change only by one correction, which its own member makes after a
   rejection and before its window ends. That's the window that was set when the item was made. An
   accepted item's never change, and no item is removed.
@@ -128,6 +139,9 @@ and sends back what they return, is only tested.
   whenever it's also good and fits their limit. Their first correction of a rejected item is taken
   whenever it's in time, however many items they have. A refused deposit or correction changes no
   item or total. The item that they get back is the one that was saved.
+- An accepted upload has a warning whenever its member has an item of that check that's waiting or
+  posted, and it names the one with the earliest time. Whether an upload is accepted, counted, queued
+  or posted doesn't depend on a warning.
 - A member is shown their own limit, and their own total for the day that's asked about.
 - The queue lists only items that are waiting, each as it was saved. That it leaves none out, and
   keeps them in order, is only tested.
@@ -163,4 +177,4 @@ it says and that it's retried are only tested.
 marking duplicates, checking a return's body, finding addresses, and what replies say. The tests
 include crashes, power losses and requests that race. They compare the server with a plain model, and
 check that no reply to another member or a guest shows a member's deposit, rejection, correction,
-posting, return or change of limit. A script opens data that the last release saved.
+posting, return or change of limit. Scripts open data that the last two releases saved.
