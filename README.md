@@ -105,76 +105,82 @@ that it can be resent safely.
 
 ## What's proved, and what's tested
 
-The proofs take the library's word for how the store keeps rows, and for who is signed in. They
-trust the capture record, the machine's clock and the time zone's data.
+The proofs take the library's word for how the store keeps rows, and for who is signed in and with
+what role. They trust the capture record, the machine's clock and the time zone's data.
 
-**Proved for every route,** and checked again at each change to the data:
+**"The same check" means the same amount, and the same digits in the account line.** That matching is
+only tested, and every rule below about one check rests on it. If the app misreads a digit, a check
+gets no warning or mark, and can be posted twice. Different checks for one amount count as the same if
+their digits run together alike, or if their lines have none.
+
+**Proved for every route,** and checked again at each change to the data. These are rules about
+changes, so they say nothing of what an earlier release saved.
 - An accepted item's keyed amount equals its read amount, and its record says that it's endorsed.
 - A rejection has every reason that applies, and no other.
-- Only an acceptance has a warning. It names another of that member's items, of the same check, which
-  was waiting or posted just before, and gives its time of acceptance. It's part of the decision, so it
-  never changes. Which items count as one check is only tested.
-- An item's uploads and decisions change only by one correction, which its own member makes after a
-  rejection and before its window ends. That's the window that was set when the item was made. An
-  accepted item's never change, and no item is removed.
+- Only an acceptance has a warning, and it never changes. It names another of that member's items, of
+  the same check, which was waiting or posted just before. It gives that item's time of acceptance.
+- A rejected item is corrected once at most, by its own member, and within the window that it was
+  made with. Nothing else changes an item's uploads or decisions, and no item is removed.
 - A decision has the time at which it was saved. It counts toward the first business day that hadn't
   ended by then, going by the zone, the cutoff and the holidays.
 - Each member's total for a business day is the sum of the items accepted for that day, leaving out
   only those returned before posting. Nothing is accepted that would take it past their limit at that
   time. Only staff set a limit.
 - No item is made that would give its member more than `DAILY_ITEMS` new ones for that business day.
-- An item is queued when it's accepted and at no other time, under its time of acceptance, and only
-  staff take it off. It leaves the queue just when it's posted or returned.
+- An item joins the queue when it's accepted, and at no other time. It leaves when it's posted or
+  returned, and in no other way.
 - Only staff post or return an item, and that's saved with who they are and when. Neither is ever
-  changed or undone. A returned item is never queued or posted again, so it frees its amount once at
-  most. A posting has no teller only if its item had left the queue already.
-- A check isn't posted while another item of it is posted and not returned, unless the posting says
-  that its teller allowed it. Which items count as one check is only tested.
+  changed or undone. The only postings with no teller are of items that an earlier release took off
+  the queue.
+- A returned item is never queued or posted again, so it frees its amount once at most.
+- A check isn't posted while another item of it is posted and not returned, unless the posting is
+  saved as an allowed duplicate.
 
-These are about changes, so they say nothing of rows that an earlier version saved.
-
-**Proved of the functions that today's routes call.** That a handler passes them the right request,
-and sends back what they return, is only tested.
-- An enrolled member's upload makes an item whenever they're below the day's cap, and is accepted
-  whenever it's also good and fits their limit. Their first correction of a rejected item is taken
-  whenever it's in time, however many items they have. A refused deposit or correction changes no
-  item or total. The item that they get back is the one that was saved.
+**Proved of the functions that today's routes call.** That each route calls the right one, passes it
+the right request and sends back its answer is only tested. Nor do these proofs promise that a request
+gets through: it can still get 507 if the disk or the memory is full, or 500 if the saved queue or
+totals disagree with the items.
+- An enrolled member's upload makes an item whenever they're below the day's cap. It's accepted
+  whenever it's also endorsed, its amounts match and it fits their limit.
+- Their first correction of a rejected item is taken whenever it's in time, however many items they
+  have.
+- A refused deposit, correction, posting or return changes no item or total. A member whose upload is
+  taken gets back the item that was saved.
 - An accepted upload has a warning whenever its member has an item of that check that's waiting or
   posted, and it names the one with the earliest time. Whether an upload is accepted, counted, queued
   or posted doesn't depend on a warning.
-- A member is shown their own limit, and their own total for the day that's asked about.
-- The queue lists only items that are waiting, each as it was saved. That it leaves none out, and
-  keeps them in order, is only tested.
-- A queued item is posted whenever its teller allows a duplicate, or no other item of its check stands
-  posted. Otherwise a refusal for a duplicate names an item that does. An accepted item is returned
-  whenever it hasn't been already, with the reason and the note that were given. A refused posting or
-  return changes nothing. These three leave out data whose queue or totals disagree with its items,
-  where the request may get 500.
-- Each item that was ever accepted for a day is in exactly one of its four groups, and no other item
-  is in any. Each group has its items' exact count and amount, and the four add up to `accepted`.
-- The view of an item that's made for members names no teller.
 - An upload under a key that its member has used is never taken as new. It counts as a resend just
   when it goes to the same place, with the same amount, record and hashes of both images.
-- An item is shown to its member and to staff, and to nobody else.
+- A queued item is posted whenever its teller allows a duplicate, or no other item of its check is
+  posted and not returned. A refusal for a duplicate names such an item.
+- An accepted item can always be returned once, and is saved with the reason and the note given.
+- Each item that was ever accepted for a day is in exactly one of its four groups, and no other item
+  is in any. Each group has its items' exact count and amount, and the four add up to `accepted`.
+- A member is shown their own limit, and their own total for the day that's asked about.
+- An item is shown to its member and to staff, and to nobody else. In a member's view of it, `by` is
+  always null.
+- The queue lists only items that are waiting, and a member's list has only that member's items, each
+  as it was saved. That these lists leave nothing out and are in order, and that their pages give
+  nothing away, is only tested.
 - What a member is told when they ask for an item or their limit, deposit, correct or resend doesn't
   depend on anyone else's items, totals or limit. That includes refusals, but not how long a reply
   takes or how a new id is made.
-- A member's list has only their own items, whether they or staff ask. That its order and pages give nothing away is only tested.
 
-**Proved of startup:** the store is opened with no quota on the number or the size of images. No
-request is answered until the step that shuts out former staff has succeeded. That this step finds the
-right accounts and keeps them out is only tested, though the program doesn't compile if any code
-enables an account again. Nor is a request answered until earlier releases' postings have been marked.
-That step is proved to find just the accepted items that are off the queue with no record, and to mark
-each batch that it's given. That its batches cover them all is only tested.
+**Proved of startup:**
+- There's no quota on how many images are kept, or on their total size.
+- No request is answered until the step that shuts out former staff has succeeded. That it finds the
+  right accounts and keeps them out is only tested, though the program doesn't compile if any code
+  enables an account again.
+- No request is answered until the step that marks earlier releases' postings has succeeded. It finds
+  just the items that left the queue with no record. That it goes on to mark them all is only tested.
 
-**Checked at each change, and not proved:** a change that decides or returns leaves mail waiting for
-that member. The mail is added to every such change, whichever route made it. A try at sending it is
-proved to count as done only if the relay took it. That there's one for each decision and return, what
-it says and that it's retried are only tested.
+**Mail is mostly not proved.** Each change that decides or returns is checked, as it's saved, to leave
+mail waiting for that member. It's proved that a mail counts as sent only if the relay took it. That
+there's one for each decision and return, what it says and that it's retried are only tested.
 
-**Only tested:** reading the form, its key and the settings, signing in, keeping and sending images,
-marking duplicates, checking a return's body, finding addresses, and what replies say. The tests
-include crashes, power losses and requests that race. They compare the server with a plain model, and
-check that no reply to another member or a guest shows a member's deposit, rejection, correction,
-posting, return or change of limit. Scripts open data that the last two releases saved.
+**Only tested:** reading the form, its key and the settings, signing in, which accounts are staff,
+keeping and sending images, the queue's marks, checking a return's body, finding addresses, and what
+replies say. The tests include crashes, power losses and requests that race. They compare the server
+with a plain model, and check that no reply to another member or a guest shows a member's deposit,
+rejection, correction, posting, return or change of limit. Scripts open data that the last two
+releases saved.
