@@ -70,6 +70,8 @@ pub fn distinct(amount: Str) -> Check { Check { ..good(amount), account_line: "T
 
 pub fn unendorsed(amount: Str) -> Check { Check { ..good(amount), is_endorsed: false } }
 
+pub fn Check.with_line(self, account_line: Str) -> Check { Check { ..self, account_line } }
+
 pub fn Check.with_photos(self, photo: Str) -> Check {
   Check { ..self, front_photo: photo, back_photo: photo }
 }
