@@ -10,6 +10,17 @@ pub type AccountLine = Text
 // `endorsement_found` can't pass for either answer.
 pub data Capture is Json { read_amount: Amount, account_line: AccountLine, endorsement_found: Bool }
 
+// The app puts a ? where it couldn't read a character. Checks are told apart by their lines' digits,
+// so a line that lacks some could hide a duplicate, or pass for another check's.
+pub fn Capture.has_readable_line(self) -> Bool {
+  // The code and the rules both call this, so only this claim would notice a slip in it.
+  claim result
+    == (every byte in @account_line.bytes { byte != '?' }
+      and any byte in @account_line.bytes { '0' <= byte <= '9' })
+
+  not @account_line.has('?') and @account_line.bytes.any(byte => byte.is_digit())
+}
+
 // The amount that the member keyed. The app may read a zero, but nobody deposits one.
 pub type KeyedAmount = Amount where it > 0
 

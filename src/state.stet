@@ -146,8 +146,10 @@ pub State is saved_state.Stored {
         or (now is some(item) and (not item.is_accepted() or is_good(item.latest().upload)))
     })
 
-    kept_only_good_items =
-      tx.keeps_rule("an accepted item is endorsed, and its amounts match", only_good_items)
+    kept_only_good_items = tx.keeps_rule(
+      "an accepted item is endorsed, its amounts match and its line was read",
+      only_good_items,
+    )
     proved require kept_only_good_items
 
     accepted_is_final = items.all_changes(before.items, (_, was, now) => {
@@ -355,7 +357,9 @@ fn is_by_caller(stamp: Stamp, tx: Tx) -> Bool {
 
 // These four are written apart from the code that decides, so that a slip there breaks a rule.
 fn is_good(upload: Upload) -> Bool {
-  upload.capture.endorsement_found and upload.keyed.units == upload.capture.read_amount.units
+  upload.capture.endorsement_found
+    and upload.keyed.units == upload.capture.read_amount.units
+    and upload.capture.has_readable_line()
 }
 
 fn is_timely_correction(before: Item, after: Item, now: Moment) -> Bool {

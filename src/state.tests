@@ -6,7 +6,7 @@ import tasks
 import zone { Zone }
 import server/attachments { fake_file }
 import ./calendar { Calendar }
-import ./decision { Capture, KeyedAmount, Reason }
+import ./decision { AccountLine, Capture, KeyedAmount, Reason }
 import ./item { Image }
 import ./policy { Policy }
 
@@ -48,6 +48,10 @@ fn upload_of(keyed: KeyedAmount, read_amount: Amount? = none, is_endorsed: Bool 
   Upload { keyed, capture, front: image, back: image, key: none }
 }
 
+fn Upload.with_line(self, account_line: AccountLine) -> Upload {
+  Upload { ..self, capture: Capture { ..@capture, account_line } }
+}
+
 // Ann has a limit of 100. Her item "good" for 60 was accepted at noon, and "bad" was rejected,
 // with an hour to correct it.
 fn ann_at_noon() -> State {
@@ -84,10 +88,17 @@ test "only its member uploads an item, and nobody removes one" {
     == rule
 }
 
-test "an accepted item is endorsed, and its amounts match" {
-  upload = each(upload_of(1, is_endorsed: false), upload_of(1, 1.01), upload_of(1, 0.99))
+test "an accepted item is endorsed, its amounts match and its line was read" {
+  upload = each(
+    upload_of(1, is_endorsed: false),
+    upload_of(1, 1.01),
+    upload_of(1, 0.99),
+    upload_of(1).with_line("T1T 2? 3"),
+    upload_of(1).with_line("TT U"),
+  )
+
   expect broken_by_ann(state => state.force_accept(upload))
-    == "an accepted item is endorsed, and its amounts match"
+    == "an accepted item is endorsed, its amounts match and its line was read"
 }
 
 test "a day's total is the sum of the items that count" {
