@@ -10,8 +10,9 @@
 
 ## What must always hold
 
-1. A check is accepted only if the amount that I keyed is the amount that was read, to the cent, and
-   its back is endorsed. If it's rejected, I'm told every reason, and no false one.
+1. A check is accepted only if the amount that I keyed is the amount that was read, to the cent, its
+   back is endorsed, and its account line has a digit and no `?`. If it's rejected, I'm told every
+   reason, and no false one.
 2. However much I've deposited before, I can correct a rejected item once, within its window. A second
    or a late correction changes nothing, and nor does a correction of an item that was accepted.
 3. My accepted deposits on one business day, leaving out only those returned before posting, never
@@ -40,6 +41,8 @@
 - The correction window and the calendar are settings. By default the window is 72 hours, and business
   days are Monday to Friday in UTC.
 - The capture record is trusted. The service doesn't read the images, and nothing signs the record.
+- `unreadable_account_line` is listed after any other reasons. Only 0 to 9 count as digits. An item
+  that an earlier release accepted with such a line stays accepted, and can be posted or returned.
 - A lowered limit takes nothing back, so a day's total can be above the new limit.
 - A check that would go over the daily limit is rejected whole, by its keyed amount. It can be
   corrected like any other rejected item.

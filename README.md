@@ -37,6 +37,10 @@ to save them again. Once any item is marked, posted or returned, going back take
 **Upgrading from a release that gave no warnings.** Its items stay as they are. Once any new item has
 a `deposited_before`, going back takes a backup.
 
+**Upgrading from a release that accepted unread account lines.** Its items stay as they are, so look
+for a `?` in the queue's lines before posting. Once any upload has been rejected for its line, going
+back takes a backup.
+
 Staff log in and enroll a member. Each login's reply has a `token`, which is `$STAFF` or `$ANN` here.
 
     curl 127.0.0.1:8080/login --json '{"name": "teller@example.com", "password": "a long password"}'
@@ -53,7 +57,8 @@ The member is mailed a `$CODE`, chooses a password with it, and deposits a check
 
 The reply is the item. Its `status` is `accepted` or `rejected`, and `correctable_until` is a time
 while it may be corrected. `original` and `correction` each have an upload's amounts and its
-`reasons`, whose codes are `missing_endorsement`, `amount_mismatch` and `over_daily_limit`.
+`reasons`, whose codes are `missing_endorsement`, `amount_mismatch`, `over_daily_limit` and
+`unreadable_account_line`. The last is for a line that has a `?`, or no digit from 0 to 9.
 
 If the member has deposited the same check before, and that item is waiting or posted, an accepted
 item's `deposited_before` has its `id` and `accepted_at`, and the mail warns them. Otherwise it's null.
@@ -109,13 +114,15 @@ The proofs take the library's word for how the store keeps rows, and for who is 
 what role. They trust the capture record, the machine's clock and the time zone's data.
 
 **"The same check" means the same amount, and the same digits in the account line.** That matching is
-only tested, and every rule below about one check rests on it. If the app misreads a digit, a check
-gets no warning or mark, and can be posted twice. Different checks for one amount count as the same if
-their digits run together alike, or if their lines have none.
+only tested, and every rule below about one check rests on it. **A wrong or extra digit still defeats
+the matching,** as does one that's left out with no `?`: the check gets no warning or mark, and can be
+posted twice. Different checks for one amount count as the same if their digits run together alike, or
+if an earlier release accepted them with none.
 
 **Proved for every route,** and checked again at each change to the data. These are rules about
 changes, so they say nothing of what an earlier release saved.
-- An accepted item's keyed amount equals its read amount, and its record says that it's endorsed.
+- An accepted item's keyed amount equals its read amount, its record says that it's endorsed, and its
+  account line has a digit and no `?`.
 - A rejection has every reason that applies, and no other.
 - Only an acceptance has a warning, and it never changes. It names another of that member's items, of
   the same check, which was waiting or posted just before. It gives that item's time of acceptance.
@@ -141,7 +148,8 @@ the right request and sends back its answer is only tested. Nor do these proofs 
 gets through: it can still get 507 if the disk or the memory is full, or 500 if the saved queue or
 totals disagree with the items.
 - An enrolled member's upload makes an item whenever they're below the day's cap. It's accepted
-  whenever it's also endorsed, its amounts match and it fits their limit.
+  whenever it's also endorsed, its amounts match, its line has a digit and no `?`, and it fits their
+  limit.
 - Their first correction of a rejected item is taken whenever it's in time, however many items they
   have.
 - A refused deposit, correction, posting or return changes no item or total. A member whose upload is
@@ -182,5 +190,5 @@ there's one for each decision and return, what it says and that it's retried are
 keeping and sending images, the queue's marks, checking a return's body, finding addresses, and what
 replies say. The tests include crashes, power losses and requests that race. They compare the server
 with a plain model, and check that no reply to another member or a guest shows a member's deposit,
-rejection, correction, posting, return or change of limit. Scripts open data that the last two
+rejection, correction, posting, return or change of limit. Scripts open data that the last three
 releases saved.

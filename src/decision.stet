@@ -10,8 +10,8 @@ pub type AccountLine = Text
 // `endorsement_found` can't pass for either answer.
 pub data Capture is Json { read_amount: Amount, account_line: AccountLine, endorsement_found: Bool }
 
-// The app puts a ? where it couldn't read a character. Checks are told apart by their lines' digits,
-// so a line that lacks some could hide a duplicate, or pass for another check's.
+// The app puts a ? where it couldn't read a character. Checks are told apart by their lines'
+// digits, so a line that lacks some could hide a duplicate, or pass for another check's.
 pub fn Capture.has_readable_line(self) -> Bool {
   // The code and the rules both call this, so only this claim would notice a slip in it.
   claim result
@@ -24,12 +24,13 @@ pub fn Capture.has_readable_line(self) -> Bool {
 // The amount that the member keyed. The app may read a zero, but nobody deposits one.
 pub type KeyedAmount = Amount where it > 0
 
-pub type Reason = missing_endorsement | amount_mismatch | over_daily_limit
+pub type Reason = missing_endorsement | amount_mismatch | over_daily_limit | unreadable_account_line
 
 pub table Reason.advice(self) -> Str {
-  :missing_endorsement => "We found no endorsement. Sign the back of the check, and photograph it again."
-  :amount_mismatch     => "The amount you entered isn't the amount we read. Enter it as it's written on the check, or take a clearer photograph."
-  :over_daily_limit    => "This check would take you over your daily limit. Send it on a later business day, or ask us to raise your limit."
+  :missing_endorsement     => "We found no endorsement. Sign the back of the check, and photograph it again."
+  :amount_mismatch         => "The amount you entered isn't the amount we read. Enter it as it's written on the check, or take a clearer photograph."
+  :over_daily_limit        => "This check would take you over your daily limit. Send it on a later business day, or ask us to raise your limit."
+  :unreadable_account_line => "We couldn't read the account line. Photograph the check again, with the numbers along the bottom clear."
 }
 
 // Returns no reasons for an upload that's accepted. Otherwise it returns all that apply, since the
@@ -38,14 +39,17 @@ pub fn reasons_to_reject(keyed: KeyedAmount, capture: Capture, left_today: Usd) 
   claim result.is_empty()
     == (keyed.units == capture.read_amount.units
       and capture.endorsement_found
-      and keyed <= left_today)
+      and keyed <= left_today
+      and capture.has_readable_line())
   claim result.has(:missing_endorsement) == not capture.endorsement_found
   claim result.has(:amount_mismatch) == (keyed.units != capture.read_amount.units)
   claim result.has(:over_daily_limit) == (keyed > left_today)
+  claim result.has(:unreadable_account_line) == not capture.has_readable_line()
 
   var reasons = List<Reason>()
   if not capture.endorsement_found { reasons.push(:missing_endorsement) }
   if keyed != capture.read_amount { reasons.push(:amount_mismatch) }
   if keyed > left_today { reasons.push(:over_daily_limit) }
+  if not capture.has_readable_line() { reasons.push(:unreadable_account_line) }
   reasons
 }

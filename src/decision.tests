@@ -16,6 +16,18 @@ test "a check with no endorsement is rejected" {
   expect reasons_to_reject(20, capture(20, false), 500) == [:missing_endorsement]
 }
 
+test "a line needs a digit from 0 to 9, and can't have a question mark" {
+  readable = Capture { ..capture(20), account_line: each("0", "T9T", "⑆1⑆ 2⑈") }
+  expect reasons_to_reject(20, readable, 500) == []
+
+  unread = Capture {
+    ..capture(20),
+    account_line: each("?", "?1", "1?", "T U", "/:", "١٢٣", "１２"),
+  }
+
+  expect reasons_to_reject(20, unread, 500) == [:unreadable_account_line]
+}
+
 test "every reason is given at once" {
   expect reasons_to_reject(900, capture(90, false), 500)
     == [:missing_endorsement, :amount_mismatch, :over_daily_limit]

@@ -140,6 +140,7 @@ fn State.decide(self, tx: Tx, upload: Upload, business_day: Date) -> Attempt {
     result.reasons.has(:missing_endorsement) == not upload.capture.endorsement_found
       and result.reasons.has(:amount_mismatch) == (upload.keyed != upload.capture.read_amount)
       and result.reasons.has(:over_daily_limit) == not @has_room(tx.user_id, upload, business_day)
+      and result.reasons.has(:unreadable_account_line) == not upload.capture.has_readable_line()
   }
 
   claim if succeeds {

@@ -13,11 +13,12 @@ with scenarios
 type Member = ann | bo
 
 // Amounts are whole dollars. There are few, so that checks recur and totals meet the limit exactly.
-table Form | keyed: Int | read: Int | is_endorsed: Bool {
-  small    | 40         | 40        | true
-  large    | 60         | 60        | true
-  miskeyed | 60         | 40        | true
-  unsigned | 40         | 40        | false
+table Form | keyed: Int | read: Int | is_endorsed: Bool | line: Str {
+  small    | 40         | 40        | true              | "T12T 34U"
+  large    | 60         | 60        | true              | "T12T 34U"
+  miskeyed | 60         | 40        | true              | "T12T 34U"
+  unsigned | 40         | 40        | false             | "T12T 34U"
+  smudged  | 40         | 40        | true              | "T12T 3?U"
 }
 
 table Limit | dollars: Int {
@@ -106,7 +107,7 @@ fn Model.used_today(self, member: Member) -> Int {
 }
 
 fn Form.check(self) -> Check {
-  Check { keyed: "{@keyed}", read: "{@read}", is_endorsed: @is_endorsed }
+  Check { keyed: "{@keyed}", read: "{@read}", is_endorsed: @is_endorsed, account_line: @line }
 }
 
 // Expects the right decision in `reply` and in one mail, and returns whether it was an acceptance.
@@ -122,6 +123,7 @@ fn Model.decide(
   if not form.is_endorsed { reasons += " missing_endorsement" }
   if form.keyed != form.read { reasons += " amount_mismatch" }
   if @used_today(member) + form.keyed > @limits[Int(member)] { reasons += " over_daily_limit" }
+  if form == :smudged { reasons += " unreadable_account_line" }
 
   (id, day) = (reply.text_at("id"), @business_day())
   verdict = if reasons.is_empty() { "accepted" } else { "rejected" }
@@ -134,7 +136,7 @@ fn Model.decide(
   expect letter.contains(id)
     and letter.contains("business day {date_of(day)}") == reasons.is_empty()
 
-  // Every check here has the same account line, and the clock only goes forward.
+  // Accepted checks of one amount have one line here, and the clock only goes forward.
   earlier = @accepted.first_where(it => {
     reasons.is_empty() and it.member == member and it.dollars == form.keyed and not it.is_returned
   })
@@ -171,7 +173,7 @@ fn Model.post(edit self, id: Str, allows_duplicate: Bool) {
     return
   }
 
-  // Every check here has the same account line.
+  // Accepted checks of one amount have one line here.
   rivals = @accepted.filter(
     it => it.is_posted and not it.is_returned and it.dollars == @accepted[at].dollars
   )
@@ -302,7 +304,7 @@ fn Model.compare_queue(self) {
     expect queue.text_at("items.{i}.business_day") == date_of(entry.day)
     expect queue.text_at("items.{i}.accepted_at") == entry.at
 
-    // Every check here has the same account line.
+    // Accepted checks of one amount have one line here.
     first = @accepted.first_where(it => it.dollars == entry.dollars) else panic("this one is there")
     mark = if first.id == entry.id { "null" } else { "\"{first.id}\"" }
     expect queue.json_at("items.{i}.possible_duplicate_of") == mark
@@ -384,6 +386,8 @@ test "the server agrees with the list through a busy week" {
     :send_back(3),
     :deposit(:bo, :large),
     :post(0),
+    :deposit(:ann, :smudged),
+    :correct(0, :smudged),
   ]
 
   play(actions, each(Cap.all))

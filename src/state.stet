@@ -377,6 +377,7 @@ fn State.has_true_reasons(self, rejected: Item) -> Bool {
     and reasons.has(:amount_mismatch) == (upload.keyed.units != upload.capture.read_amount.units)
     and reasons.has(:over_daily_limit)
       == (used.units + upload.keyed.units > account.daily_limit.units)
+    and reasons.has(:unreadable_account_line) == not upload.capture.has_readable_line()
 }
 
 // `self` is the State from before the item was decided.

@@ -197,7 +197,7 @@ test "a rejection has every reason that applies, and no other" {
   reason = each(Reason.all)
   expect broken_by_rejecting(upload_of(40), [reason]) == rule
 
-  worst = upload_of(40.01, 40, is_endorsed: false)
+  worst = upload_of(40.01, 40, is_endorsed: false).with_line("?")
   expect broken_by_rejecting(worst, Reason.all) is none
   expect broken_by_rejecting(worst, Reason.all.filter(other => other != reason)) == rule
 }

@@ -1,0 +1,2 @@
+
+4053413464 9752 14 2 5457
