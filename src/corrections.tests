@@ -1,7 +1,9 @@
 import tasks
-import server/scenarios { Reply, TestClient, count_files_containing, kill, move_clock, start, wait }
+import server/scenarios {
+  Reply, TestClient, checkpoint, count_files_containing, kill, move_clock, start, wait,
+}
 import ./helpers {
-  Check, good, new_member, outcome, teller, unendorsed, with_server, with_settings,
+  Check, good, new_member, outcome, teller, unendorsed, with_key, with_server, with_settings,
 }
 
 with scenarios
@@ -134,5 +136,53 @@ test "a refused correction's images aren't kept" {
     wait(1m)
     expect count_files_containing("first-photo") == 2
     expect count_files_containing("second-photo") == 0
+  })
+}
+
+test "a different check is refused, and uses up neither the correction nor its key" {
+  with_server(() => {
+    ann = new_member("ann")
+    item = unendorsed("5").with_line("111").deposit(ann)
+    (id, keyed) = (item.text_at("id"), with_key(ann, "c"))
+    (right, wrong) =
+      (good("5").with_line("111"), good("900").with_line("222").with_photos("wrong-photo"))
+    wait(1m)
+
+    since = checkpoint()
+    refused = wrong.correct(keyed, id)
+    expect refused.status() == 409 and refused.text_at("error") == "different_check"
+    expect refused.text_at("message").contains("Send it as a new deposit")
+    wait(1m)
+    expect ann.get("/deposits/{id}").body == item.body
+    expect ann.get("/me").json_at("accepted_today") == "0.00"
+    expect since.outgoing_calls("MAIL").is_empty() and count_files_containing("wrong-photo") == 0
+
+    expect outcome(right.correct(keyed, id)) == "accepted"
+    expect wrong.correct(with_key(ann, "d"), id).text_at("error") == "already_corrected"
+    expect outcome(wrong.deposit(ann)) == "accepted"
+  })
+}
+
+test "a correction needs only an amount or its line's digits in common with the original" {
+  with_server(() => {
+    ann = new_member("ann")
+    for (amount, line) in [("5", "222"), ("8", "333"), ("900", "T111T")] {
+      id = Check { keyed: "5", read: "8", account_line: "111" }.deposit(ann).text_at("id")
+      expect outcome(good(amount).with_line(line).correct(ann, id)) == "accepted"
+    }
+  })
+}
+
+test "any other refusal comes before the one for a different check" {
+  with_server(() => {
+    ann = new_member("ann")
+    wrong = good("900").with_line("222")
+    (accepted, rejected) =
+      (good("10").deposit(with_key(ann, "a")).text_at("id"), rejected_item(ann))
+    expect wrong.correct(ann, accepted).text_at("error") == "not_rejected"
+    expect wrong.correct(with_key(ann, "a"), rejected).text_at("error") == "key_reused"
+    expect wrong.correct(new_member("bo"), rejected).status() == 404
+    move_clock(72h)
+    expect wrong.correct(ann, rejected).text_at("error") == "window_closed"
   })
 }
