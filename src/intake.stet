@@ -44,7 +44,8 @@ pub fn State.correct(edit self, tx: Tx, id: Str, upload: Upload, business_day: D
     == (old @accounts.has(tx.user_id)
       and (old @items).get(id) is some(was)
       and was.member_id == tx.user_id
-      and was.correction_refusal(tx.now) is none)
+      and was.correction_refusal(tx.now) is none
+      and upload.has_anything_in_common(was.original.upload))
   claim if fails { identical(self, old self) }
   claim if succeeds {
     @items.get(id) is some(saved)

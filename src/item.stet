@@ -31,6 +31,23 @@ pub fn Upload.check_identity(self) -> (Text, Int) {
   (digits, @capture.read_amount.units)
 }
 
+// A correction may mend a misread line or a wrong amount, so it needn't match its original. But with
+// neither the line's digits nor any amount in common, it's of a different check.
+pub fn Upload.has_anything_in_common(self, other: Upload) -> Bool {
+  // The code and the rules both call this, so only this claim would notice a slip in it.
+  claim result
+    == (@check_identity().0 == other.check_identity().0
+      or @keyed == other.keyed
+      or @keyed == other.capture.read_amount
+      or @capture.read_amount == other.keyed
+      or @capture.read_amount == other.capture.read_amount)
+
+  amounts: [Amount; 2] = [@keyed, @capture.read_amount]
+  amounts.has(other.keyed)
+    or amounts.has(other.capture.read_amount)
+    or @check_identity().0 == other.check_identity().0
+}
+
 // Another item of the same member and the same check.
 pub data EarlierItem { id: Text, accepted_at: Moment }
 

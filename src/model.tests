@@ -13,12 +13,13 @@ with scenarios
 type Member = ann | bo
 
 // Amounts are whole dollars. There are few, so that checks recur and totals meet the limit exactly.
-table Form | keyed: Int | read: Int | is_endorsed: Bool | line: Str {
-  small    | 40         | 40        | true              | "T12T 34U"
-  large    | 60         | 60        | true              | "T12T 34U"
-  miskeyed | 60         | 40        | true              | "T12T 34U"
-  unsigned | 40         | 40        | false             | "T12T 34U"
-  smudged  | 40         | 40        | true              | "T12T 3?U"
+table Form  | keyed: Int | read: Int | is_endorsed: Bool | line: Str {
+  small     | 40         | 40        | true              | "T12T 34U"
+  large     | 60         | 60        | true              | "T12T 34U"
+  miskeyed  | 60         | 40        | true              | "T12T 34U"
+  unsigned  | 40         | 40        | false             | "T12T 34U"
+  smudged   | 40         | 40        | true              | "T12T 3?U"
+  unrelated | 20         | 20        | true              | "T56T 78U"
 }
 
 table Limit | dollars: Int {
@@ -60,6 +61,7 @@ type Actions = List<Action> where it.size <= 16
 data ModelItem {
   id: Text,
   member: Member,
+  original: Form,
   made_at_hour: Int,
   made_on_day: Int,
   is_accepted: Bool,
@@ -108,6 +110,12 @@ fn Model.used_today(self, member: Member) -> Int {
 
 fn Form.check(self) -> Check {
   Check { keyed: "{@keyed}", read: "{@read}", is_endorsed: @is_endorsed, account_line: @line }
+}
+
+// No two of the table's lines have the same digits.
+fn Form.differs_from(self, original: Form) -> Bool {
+  @line != original.line
+    and not Set.of([@keyed, @read]).has_any(Set.of([original.keyed, original.read]))
 }
 
 // Expects the right decision in `reply` and in one mail, and returns whether it was an acceptance.
@@ -219,6 +227,7 @@ fn Model.act(edit self, action: Action, since: Checkpoint) -> Bool {
       @items.push(ModelItem {
         id: reply.text_at("id"),
         member,
+        original: form,
         made_at_hour: @hour,
         made_on_day: @business_day(),
         is_accepted,
@@ -232,6 +241,11 @@ fn Model.act(edit self, action: Action, since: Checkpoint) -> Bool {
       reply = form.check().correct(@client(item.member), item.id)
       if @refusal(item) is some(code) {
         expect reply.text_at("error") == code
+        return false
+      }
+
+      if form.differs_from(item.original) {
+        expect reply.status() == 409 and reply.text_at("error") == "different_check"
         return false
       }
 
@@ -387,6 +401,8 @@ test "the server agrees with the list through a busy week" {
     :deposit(:bo, :large),
     :post(0),
     :deposit(:ann, :smudged),
+    :correct(0, :unrelated),
+    :correct(0, :large),
     :correct(0, :smudged),
   ]
 

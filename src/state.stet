@@ -173,6 +173,14 @@ pub State is saved_state.Stored {
     )
     proved require kept_corrected_once
 
+    corrects_own_check = items.all_changes(before.items, (_, was, now) => {
+      keeps_decisions(was, now) or (now is some(item) and is_one_check(item))
+    })
+
+    kept_corrects_own_check =
+      tx.keeps_rule("a correction has something in common with its original", corrects_own_check)
+    proved require kept_corrects_own_check
+
     // A route that could choose a decision's time or its day could spend another day's limit.
     dated_now = items.all_changes(before.items, (_, was, now) => {
       keeps_decisions(was, now) or (now is some(item) and is_dated(item.latest(), tx.now))
@@ -349,6 +357,11 @@ fn keeps_decisions(was: Item?, now: Item?) -> Bool {
 
 fn needs_mail(was: Item?, now: Item?) -> Bool {
   not keeps_decisions(was, now) or was?.returned != now?.returned
+}
+
+fn is_one_check(item: Item) -> Bool {
+  correction = item.correction else return true
+  correction.upload.has_anything_in_common(item.original.upload)
 }
 
 fn is_by_caller(stamp: Stamp, tx: Tx) -> Bool {

@@ -139,6 +139,37 @@ test "an item is decided again only by one correction, within its window" {
   expect broken_rule(state, as_member("ann"), it => it.force_correct("bad", 600)) == rule
 }
 
+test "a correction has something in common with its original" {
+  (keyed, line) = (each<KeyedAmount>(10, 11), each<AccountLine>("1-2-3", "1-2-4"))
+  attempt = Attempt {
+    ..accepted(upload_of(keyed, is_endorsed: false).with_line(line)),
+    reasons: [:missing_endorsement],
+  }
+
+  broken = broken_by_ann(it => {
+    expect it.items.update("bad", item => { item.correction = attempt })
+  })
+
+  if keyed == 10 or line == "1-2-3" {
+    expect broken is none
+  } else {
+    expect broken == "a correction has something in common with its original"
+  }
+}
+
+test "an item that an earlier release corrected with a different check can be posted and returned" {
+  var state = ann_at_noon()
+  expect state.items.update("bad", item => {
+    item.correction = accepted(upload_of(30).with_line("9"))
+  })
+
+  state.follow_decision("bad", state.items.get("bad") else panic("it's there"))
+  expect broken_rule(state, as_staff(), it => it.post(as_staff(), "bad")) is none
+  expect broken_rule(state, as_staff(), it => {
+    _ = it.return_item(as_staff(), "bad", :unpaid, none)
+  }) is none
+}
+
 test "a decision has the time and the business day of its change" {
   rule = "a decision has the time and the business day of its change"
   off = each(0ms - 1ms, 1ms)
