@@ -15,6 +15,8 @@
    reason, and no false one.
 2. However much I've deposited before, I can correct a rejected item once, within its window. A second
    or a late correction changes nothing, and nor does a correction of an item that was accepted.
+   My one correction, in time, is refused as a different check just when it has nothing in common with
+   the original: neither its line's digits nor any amount. I can then still correct the item.
 3. My accepted deposits on one business day, leaving out only those returned before posting, never
    add up to more than my daily limit, as it is at the time of each acceptance. Each counts toward the
    business day on which it was decided.
@@ -56,6 +58,8 @@
   correction counts toward the business day on which it arrives.
 - A correction at the very moment that the window ends is late. It's timed when the whole upload has
   arrived. The window is in clock time, and an item keeps the one that it was rejected with.
+- `different_check` comes after every other refusal. It keeps no image, and doesn't use up its key.
+  Two lines with no digits have the same digits, and a read amount of 0 is an amount like any other.
 - A correction that's rejected is final for that item, though the check can be sent as a new one.
 - A form that can't be read gets a 4xx. It makes no item, sends no mail, and doesn't use up a
   correction. A refused correction isn't mailed either.

@@ -60,6 +60,10 @@ while it may be corrected. `original` and `correction` each have an upload's amo
 `reasons`, whose codes are `missing_endorsement`, `amount_mismatch`, `over_daily_limit` and
 `unreadable_account_line`. The last is for a line that has a `?`, or no digit from 0 to 9.
 
+A correction is refused as a `different_check` if its line's digits differ from the original's, and
+neither of its amounts, keyed or read, equals either of the original's. The item can still be
+corrected. **A wrong check with an amount in common still passes.**
+
 If the member has deposited the same check before, and that item is waiting or posted, an accepted
 item's `deposited_before` has its `id` and `accepted_at`, and the mail warns them. Otherwise it's null.
 Of several, it names the earliest. **Other members' items don't count,** since that would give them
@@ -88,7 +92,7 @@ limit, endorsed or not. The images are kept for staff to look at.
 | Route | Who | What it does |
 |-|-|-|
 | `POST /deposits` | member | Makes an item, and answers 201 whether it's accepted or rejected. Past `DAILY_ITEMS`, it's refused with 429 `too_many_items` |
-| `POST /deposits/:id/correction` | its member | Takes the same form. It's refused with 409 `already_corrected`, `window_closed` or `not_rejected` |
+| `POST /deposits/:id/correction` | its member | Takes the same form. It's refused with 409 `already_corrected`, `window_closed`, `not_rejected` or `different_check` |
 | `GET /deposits` | member | Lists their items, newest first |
 | `GET /deposits/:id` | its member, staff | Shows an item |
 | `GET /deposits/:id/images/:name` | its member, staff | Sends `front`, `back`, `corrected_front` or `corrected_back` |
@@ -128,6 +132,8 @@ changes, so they say nothing of what an earlier release saved.
   the same check, which was waiting or posted just before. It gives that item's time of acceptance.
 - A rejected item is corrected once at most, by its own member, and within the window that it was
   made with. Nothing else changes an item's uploads or decisions, and no item is removed.
+- A correction has its line's digits, or a keyed or read amount, in common with its original. Picking
+  out a line's digits is only tested.
 - A decision has the time at which it was saved. It counts toward the first business day that hadn't
   ended by then, going by the zone, the cutoff and the holidays.
 - Each member's total for a business day is the sum of the items accepted for that day, leaving out
@@ -150,8 +156,9 @@ totals disagree with the items.
 - An enrolled member's upload makes an item whenever they're below the day's cap. It's accepted
   whenever it's also endorsed, its amounts match, its line has a digit and no `?`, and it fits their
   limit.
-- Their first correction of a rejected item is taken whenever it's in time, however many items they
-  have.
+- Their first correction of a rejected item is taken whenever it's in time and has something in common
+  with the original, however many items they have. It's refused as a different check just when it's in
+  time and has nothing in common.
 - A refused deposit, correction, posting or return changes no item or total. A member whose upload is
   taken gets back the item that was saved.
 - An accepted upload has a warning whenever its member has an item of that check that's waiting or

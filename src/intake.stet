@@ -47,6 +47,16 @@ pub fn State.correct(edit self, tx: Tx, id: Str, upload: Upload, business_day: D
       and was.correction_refusal(tx.now) is none
       and upload.has_anything_in_common(was.original.upload))
   claim if fails { identical(self, old self) }
+
+  // The member is told that it's a different check just when it is, and the item isn't at fault.
+  claim if fails error.Error(e) {
+    (e.code == "different_check")
+      == (@items.get(id) is some(was)
+        and was.member_id == tx.user_id
+        and was.correction_refusal(tx.now) is none
+        and not upload.has_anything_in_common(was.original.upload))
+  }
+
   claim if succeeds {
     @items.get(id) is some(saved)
       and saved.correction == (old self).decide(tx, upload, business_day)
@@ -57,6 +67,12 @@ pub fn State.correct(edit self, tx: Tx, id: Str, upload: Upload, business_day: D
   var item = error.found(@items.get(id))
   if item.member_id != tx.user_id { fail error.not_found() }
   if item.correction_refusal(tx.now) is some(refusal) { fail refused(refusal) }
+  if not upload.has_anything_in_common(item.original.upload) {
+    fail error.conflict(
+      "This looks like a different check from the one that was rejected. Send it as a new deposit.",
+      code: "different_check",
+    )
+  }
 
   item.correction = @decide(tx, upload, business_day)
   @items.put(id, item)

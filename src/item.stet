@@ -31,8 +31,8 @@ pub fn Upload.check_identity(self) -> (Text, Int) {
   (digits, @capture.read_amount.units)
 }
 
-// A correction may mend a misread line or a wrong amount, so it needn't match its original. But with
-// neither the line's digits nor any amount in common, it's of a different check.
+// A correction may mend a misread line or a wrong amount, so it needn't match its original. But
+// with neither the line's digits nor any amount in common, it's of a different check.
 pub fn Upload.has_anything_in_common(self, other: Upload) -> Bool {
   // The code and the rules both call this, so only this claim would notice a slip in it.
   claim result
