@@ -22,7 +22,8 @@
    business day on which it was decided.
 4. Each accepted item is queued for posting once, and a rejected one never is. Resending an upload
    whose reply was lost doesn't deposit it twice, and no other upload passes for a resend.
-5. I'm mailed at each decision, and when an item is returned.
+5. I'm mailed at each decision, and when an item is returned. Every mail, even a code, gets through a
+   relay that takes up to 15 seconds over each reply.
 6. No other member can see or change my items or their images, or learn of them or of my limit from
    a reply. Only staff can change my limit.
 7. I never make more new items on one business day than the cap allows, even with uploads that arrive

@@ -13,7 +13,7 @@ balance each business day. It keeps its data and the images in one folder.
 
 | Setting | Meaning | Default |
 |-|-|-|
-| `SMTP` | The mail relay's HOST:PORT, or `log` to print mail while you try it. The relay must offer TLS, from the start on port 465, or by STARTTLS on any other | needed |
+| `SMTP` | The mail relay's HOST:PORT, or `log` to print mail while you try it. The relay must offer TLS, from the start on port 465, or by STARTTLS on any other. It may take up to 15 seconds over each reply | needed |
 | `SMTP_LOGIN` | user:password@HOST, if the relay needs a login | none |
 | `MAIL_FROM` | The address that mail comes from | needed |
 | `STAFF_EMAIL`, `STAFF_PASSWORD` | Adds a staff account at startup, once for each address | none |
@@ -190,8 +190,9 @@ totals disagree with the items.
   just the items that left the queue with no record. That it goes on to mark them all is only tested.
 
 **Mail is mostly not proved.** Each change that decides or returns is checked, as it's saved, to leave
-mail waiting for that member. It's proved that a mail counts as sent only if the relay took it. That
-there's one for each decision and return, what it says and that it's retried are only tested.
+mail waiting for that member. It's proved that such a mail counts as sent only if the relay took it.
+That there's one for each decision and return, what it says, that it's retried and that every mail
+gets through a slow relay are only tested.
 
 **Only tested:** reading the form, its key and the settings, signing in, which accounts are staff,
 keeping and sending images, the queue's marks, checking a return's body, finding addresses, and what

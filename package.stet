@@ -16,3 +16,8 @@ limits src/main.stet
   nobody may use members.enable
   only src/former_staff may use members.allowed_by_app
   only src/main may use src/former_staff.stet
+  // Other ways of sending mail don't wait long enough for a slow relay.
+  only src/mailer may use mail.try_send_smtp
+  nobody may use mail.Transport
+  // This sees each code that sets a password.
+  only src/accounts may use password_reset.send_codes

@@ -6,9 +6,12 @@ import smtp
 import time { Date }
 import server/account
 import server/http { Anyone, Created, NoLimit, Reply, Request, Response, SignedIn, Staff }
+import server/jobs
+import server/mail
 import server/members { Member }
 import server/password_reset
 import server/verbs { Verbs }
+import ./mailer { Letter }
 import ./money { Amount }
 import ./policy
 import ./state { State, Usage, database }
@@ -29,13 +32,16 @@ pub fn add_routes(edit router: http.Router<Text>) {
 }
 
 // Mails the codes for invitations and forgotten passwords, until the server stops.
-pub fn send_codes(sender: smtp.Address) {
-  password_reset.mail_codes(
-    sender.as_str(),
-    database,
-    code => "To choose your password for mobile deposit, enter this code in the app:\n\n{code}",
-    subject: "Choose your password for mobile deposit",
-  )
+pub fn send_codes(relay: mail.Relay, sender: smtp.Address) {
+  password_reset.send_codes(database, goes_to_name: true, send: (member, code) => {
+    letter = Letter {
+      subject: "Choose your password for mobile deposit",
+      text: "To choose your password for mobile deposit, enter this code in the app:\n\n{code}",
+    }
+
+    // Each try has a new code, so there's no key by which a mailbox would hide it as a copy.
+    jobs.require_sent(mailer.try_send(relay, sender, member, "", letter))
+  })
 }
 
 type Email = Text where smtp.Address.parse_international(it) is not none, "must be an email address"

@@ -48,15 +48,17 @@ claim before http.serve { former_staff.shut_out returned _ }
 // Nor until every item that counts as posted says so, or its check could be posted again.
 claim before http.serve { earlier_postings.mark_all returned _ }
 
-fn add_routes(edit router: http.Router<Text>, sender: smtp.Address) {
+fn add_routes(edit router: http.Router<Text>, relay: mail.Relay, sender: smtp.Address) {
+  from relay
+
   accounts.add_routes(edit router)
   deposits.add_routes(edit router)
   posting.add_routes(edit router)
   returns.add_routes(edit router)
   days.add_routes(edit router)
   router.health("/healthz", () => true)
-  router.background(() => accounts.send_codes(sender))
-  router.background(() => notices.send_all(sender))
+  router.background(() => accounts.send_codes(relay, sender))
+  router.background(() => notices.send_all(relay, sender))
 }
 
 fn sign_in(request: http.SignInRequest) -> auth.SignIn<Text> {
@@ -88,17 +90,16 @@ fn main() {
     members.add_admin_from_env("STAFF_EMAIL", "STAFF_PASSWORD", database, role: staff_role)
     earlier_postings.mark_all()
     cores.each(config.core_count(port), _ => {
-      with mail.Transport = mail_relay() {
-        http.serve(
-          host,
-          port,
-          http_config,
-          sign_in,
-          http.coded_errors,
-          router => add_routes(edit router, sender),
-          store: database.upkeep(),
-        )
-      }
+      relay = mail_relay()
+      http.serve(
+        host,
+        port,
+        http_config,
+        sign_in,
+        http.coded_errors,
+        router => add_routes(edit router, relay, sender),
+        store: database.upkeep(),
+      )
     })
   }
 }

@@ -6,32 +6,29 @@ import zone { Zone }
 import server/jobs
 import server/mail
 import ./item { EarlierItem, Item, ReturnReason }
+import ./mailer { Letter }
 import ./policy
 import ./state { Notice, database }
 
 // Runs until the server stops.
-pub fn send_all(sender: smtp.Address) { state.run_notices(job => send(sender, job)) }
+pub fn send_all(relay: mail.Relay, sender: smtp.Address) {
+  state.run_notices(job => send(relay, sender, job))
+}
 
-fn send(sender: smtp.Address, job: jobs.Job<Notice>) {
+fn send(relay: mail.Relay, sender: smtp.Address, job: jobs.Job<Notice>) {
   // A notice is done with only when the relay has taken its mail.
-  claim if succeeds { mail.try_send returned :done(_) }
+  claim if succeeds { mail.try_send_smtp returned :done(_) }
 
   item = database.state().item_for(job)
   member = database.members().get(item.member_id) else panic("no member is ever removed")
-  address = smtp.Address.parse_international(member.name) else panic("enrolling checks the address")
   local = policy.current().calendar.zone
-  Letter { subject, text } = if job.value.is_return {
+  letter = if job.value.is_return {
     write_return_letter(job.value, item, local)
   } else {
     write_letter(job.value, item, local)
   }
 
-  verdict = mail.try_send(job.idempotency_key, smtp.Mail {
-    sender: smtp.Mailbox { name: "", address: sender },
-    to: [smtp.Mailbox { name: "", address }],
-    subject,
-    text,
-  })
+  verdict = mailer.try_send(relay, sender, member, job.idempotency_key, letter)
 
   // A relay refuses mail for a full mailbox, or over its own sending limit, in the same way as for
   // a bad address. So no refusal is final.
@@ -42,8 +39,6 @@ fn send(sender: smtp.Address, job: jobs.Job<Notice>) {
 }
 
 const wait_after_refusal = 10m  // The queue would cut a longer wait down to this.
-
-data Letter { subject: Text, text: Text }
 
 // A letter is about one decision, even if the item has been corrected or returned since. It leaves
 // out the account line, since mail isn't private.

@@ -8,6 +8,7 @@ import json { Json }
 import time { Date }
 import server/http { MaybeStaff, SignedIn, Staff }
 import server/jobs { Queue }
+import server/mail
 import server/saved_state { Tx }
 import server/store
 import ./decision
@@ -97,7 +98,8 @@ Notices is jobs.Queue {
 
 // Has `send` mail each notice, until the server stops.
 pub fn run_notices(send: concurrent fn(jobs.Job<Notice>) fails error.Error) {
-  Notices {}.run_calls(database, :one_peer, send, jobs.Options { give_up: :after(24h * 30) })
+  options = jobs.Options { give_up: :after(24h * 30), try_timeout: mail.try_timeout }
+  Notices {}.run_calls(database, :one_peer, send, options)
 }
 
 pub const database = saved_state.Database<State>.new()
