@@ -1,5 +1,5 @@
 import tasks
-import server/scenarios { Reply, TestClient, move_clock }
+import server/scenarios { Reply, TestClient, move_clock, set_disk_fault }
 import ./helpers { Check, good, new_member, outcome, unendorsed, with_key, with_server }
 
 with scenarios
@@ -153,5 +153,25 @@ test "whatever its key, an upload that's sent twice is taken once, or refused bo
     expect ann.get("/me").json_at("accepted_today") == if is_usable { "10.00" } else { "0.00" }
     expect again.status() == first.status() and again.body == first.body
     expect (first.status() == 400) == not is_usable
+  })
+}
+
+test "with the disk full, a resend gets its item and a reused key its 409" {
+  with_server(() => {
+    ann = new_member("ann")
+    (a, b, c) = (with_key(ann, "a"), with_key(ann, "b"), with_key(ann, "c"))
+    id = unendorsed("20").deposit(ann).text_at("id")
+    (deposited, corrected) = (good("10").deposit(a), good("20").correct(c, id))
+
+    set_disk_fault(:full)
+    (deposited_again, corrected_again) = (good("10").deposit(a), good("20").correct(c, id))
+    expect deposited_again.status() == 201 and deposited_again.body == deposited.body
+    expect corrected_again.status() == 200 and corrected_again.body == corrected.body
+    reused = good("11").deposit(a)
+    expect reused.status() == 409 and reused.text_at("error") == "key_reused"
+    expect good("11").deposit(b).status() == 507
+
+    set_disk_fault(:ok)
+    expect outcome(good("11").deposit(b)) == "accepted"
   })
 }
