@@ -1,5 +1,7 @@
 import tasks
-import server/scenarios { Reply, TestClient, move_clock, set_disk_fault }
+import server/scenarios {
+  DiskFault, Reply, TestClient, move_clock, power_loss, set_disk_fault, start, wait,
+}
 import ./helpers { Check, good, new_member, outcome, unendorsed, with_key, with_server }
 
 with scenarios
@@ -173,5 +175,69 @@ test "with the disk full, a resend gets its item and a reused key its 409" {
 
     set_disk_fault(:ok)
     expect outcome(good("11").deposit(b)) == "accepted"
+  })
+}
+
+// Sends each of these checks under each key, to each place that an upload can go.
+fn send_each_way(member: TestClient, ids: [Text]) -> List<(Int, Text)> {
+  check = good("10")
+  checks = [
+    check,
+    unendorsed("10"),
+    Check { ..check, keyed: "11" },
+    Check { ..check, front_photo: "retaken" },
+    Check { ..check, back_photo: "retaken" },
+  ]
+
+  var answers = List<(Int, Text)>()
+  for key in ["good", "bad", "correction"] {
+    for path in ids.map(id => "/deposits/{id}/correction") + ["/deposits"] {
+      for reply in checks.map(it => it.send(with_key(member, key), path)) {
+        answers.push((reply.status(), reply.body))
+      }
+    }
+  }
+
+  answers
+}
+
+test "an upload under a used key gets the same answer, whatever is wrong with the disk" {
+  (fault, restarts) = each<(DiskFault, Bool)>((:full, false), (:full, true), (:error, false))
+  with_server(() => {
+    (ann, bo) = (new_member("ann"), new_member("bo"))
+    good_id = good("10").deposit(with_key(ann, "good")).text_at("id")
+    bad_id = unendorsed("10").deposit(with_key(ann, "bad")).text_at("id")
+    _ = good("10").correct(with_key(ann, "correction"), bad_id)
+    usual = send_each_way(ann, [good_id, bad_id])
+    expect usual.count(answer => answer.0 != 409) == 3
+
+    set_disk_fault(fault)
+    if restarts {
+      power_loss()
+      start([])
+    }
+
+    expect send_each_way(ann, [good_id, bad_id]) == usual
+
+    // Ann's key isn't his, so this is a new upload.
+    expect good("10").deposit(with_key(bo, "good")).status()
+      == if fault == :full { 507 } else { 503 }
+  })
+}
+
+test "an upload gets its item if its resend overtook it, and the disk then filled" {
+  with_server(() => {
+    ann = with_key(new_member("ann"), "k")
+    (slow, quick) = tasks.all(
+      () => good("10").deposit(ann.with_slow_body(5s)),
+      () => {
+        wait(1s)
+        reply = good("10").deposit(ann)
+        set_disk_fault(:full)
+        reply
+      },
+    )
+
+    expect slow.status() == 201 and slow.body == quick.body
   })
 }
