@@ -21,7 +21,8 @@
    add up to more than my daily limit, as it is at the time of each acceptance. Each counts toward the
    business day on which it was decided.
 4. Each accepted item is queued for posting once, and a rejected one never is. Resending an upload
-   whose reply was lost doesn't deposit it twice, and no other upload passes for a resend.
+   whose reply was lost doesn't deposit it twice, and no other upload passes for a resend. A resend
+   gets its item, however full the disk is.
 5. I'm mailed at each decision, and when an item is returned. Every mail, even a code, gets through a
    relay that takes up to 15 seconds over each reply.
 6. No other member can see or change my items or their images, or learn of them or of my limit from
@@ -65,8 +66,8 @@
 - A form that can't be read gets a 4xx. It makes no item, sends no mail, and doesn't use up a
   correction. A refused correction isn't mailed either.
 - An upload that's resent under its key gets the item as it is now, however much later. A different
-  upload under that key gets 409 `key_reused`. Without a key, each upload is a new one. A key that's
-  empty, or over 255 bytes, gets 400.
+  upload under that key gets 409 `key_reused`. Both hold even if the disk is full or failing. Without a
+  key, each upload is a new one. A key that's empty, or over 255 bytes, gets 400.
 - A check that's deposited twice is judged like any other, and the queue marks it. Of the items with
   one account line and amount, all but the first to be accepted are marked, even if the clock was set
   back between them. Posting or returning an item changes no mark.

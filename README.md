@@ -27,7 +27,8 @@ balance each business day. It keeps its data and the images in one folder.
 | `STET_BEHIND_PROXY` | Set it to `https` behind a proxy that adds TLS. Otherwise all callers count as one, and anyone can use up everyone's requests for a new password | none |
 
 Items and images are kept for good, so watch the disk and the memory: when either is full, everyone's
-uploads get 507. An item takes about 1.5 KB of memory, and up to 40 MiB of disk with its correction.
+new uploads get 507, though a resend still gets its item. An item takes about 1.5 KB of memory, and up
+to 40 MiB of disk with its correction.
 A backup from before someone was shut out would let them back in, so keep them in `FORMER_STAFF`.
 
 **Upgrading from a release that didn't record postings.** The first start marks every item that was
@@ -195,8 +196,8 @@ That there's one for each decision and return, what it says, that it's retried a
 gets through a slow relay are only tested.
 
 **Only tested:** reading the form, its key and the settings, signing in, which accounts are staff,
-keeping and sending images, the queue's marks, checking a return's body, finding addresses, and what
-replies say. The tests include crashes, power losses and requests that race. They compare the server
-with a plain model, and check that no reply to another member or a guest shows a member's deposit,
-rejection, correction, posting, return or change of limit. Scripts open data that the last three
-releases saved.
+keeping and sending images, answering a resend when the disk is full, the queue's marks, checking a
+return's body, finding addresses, and what replies say. The tests include crashes, power losses and
+requests that race. They compare the server with a plain model, and check that no reply to another
+member or a guest shows a member's deposit, rejection, correction, posting, return or change of limit.
+Scripts open data that the last three releases saved.

@@ -6,7 +6,7 @@ import server/attachments
 import server/http { Created, MaybeStaff, Request, SignedIn, Staff }
 import server/saved_state { Tx }
 import server/verbs { Verbs }
-import ./item { Image, Upload, UploadKey }
+import ./item { Fingerprint, Image, Upload, UploadKey }
 import ./item_view { ItemView }
 import ./paging { WantedPage }
 import ./policy
@@ -87,9 +87,7 @@ fn deposit(
   headers: UploadHeaders,
   form: multipart.Form,
 ) -> Created<ItemView> {
-  Created(receive(caller, headers, form, (state, tx, upload) => {
-    if state.find_repeat(tx, upload, none) is some((id, item)) { return ItemView(id, item, tx.now) }
-
+  Created(receive(caller, headers, form, none, (state, tx, upload) => {
     (id, day, given) = (tx.new_id(), policy.business_day(tx.now), policy.current())
     item = state.deposit(tx, id, upload, day, given.correction_window, given.daily_items) catch e {
       if e.status != 429 { fail e }
@@ -108,35 +106,50 @@ fn correct(
   headers: UploadHeaders,
   form: multipart.Form,
 ) -> ItemView {
-  receive(caller, headers, form, (state, tx, upload) => {
-    if state.find_repeat(tx, upload, id) is some((_, item)) { return ItemView(id, item, tx.now) }
-
+  receive(caller, headers, form, id, (state, tx, upload) => {
     item = state.correct(tx, id, upload, policy.business_day(tx.now))
     ItemView(id, item, tx.now)
   })
 }
 
-// Stores the form's images, and then runs `save` as one change. The images are deleted again unless
-// it puts them in an item.
+// Stores the form's images, and then runs `save` as one change, unless the upload is a resend. The
+// images are deleted again unless it puts them in an item. `corrected_id` is none for a new
+// deposit.
 fn receive(
   caller: SignedIn<Text>,
   headers: UploadHeaders,
   form: multipart.Form,
+  corrected_id: Str?,
   save: saved_state.EditWith<State, Upload, ItemView>,
 ) -> ItemView {
   upload_form.UploadForm { keyed, capture, front, back } = upload_form.read(form)
+  key = headers.idempotency_key
   attachments.create_many(
     caller,
     caller.id,
     database.upload_folder(),
     [front.bytes, back.bytes],
     database,
-    (state, tx, files) => save(edit state, edit tx, Upload {
-      keyed,
-      capture,
-      front: Image { file: files[0], format: front.format },
-      back: Image { file: files[1], format: back.format },
-      key: headers.idempotency_key,
-    }),
-  )
+    (state, tx, files) => {
+      upload = Upload {
+        keyed,
+        capture,
+        front: Image { file: files[0], format: front.format },
+        back: Image { file: files[1], format: back.format },
+        key,
+      }
+
+      match state.find_repeat(tx.user_id, upload.fingerprint(), corrected_id) {
+        some((id, item)) => ItemView(id, item, tx.now)
+        none => save(edit state, edit tx, upload)
+      }
+    },
+  ) catch e {
+    if e.status < 500 { fail e }
+
+    // A resend needs nothing stored, so a full or failing disk is no reason to refuse it.
+    sent = Fingerprint { keyed, capture, front_sha256: front.hash(), back_sha256: back.hash(), key }
+    (id, item) = database.state().find_repeat(caller.id, sent, corrected_id) else fail e
+    ItemView(id, item, Clock.now())
+  }
 }

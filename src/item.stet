@@ -12,13 +12,25 @@ pub type UploadKey = Text where 1 <= it.size <= 255, "must have 1 to 255 bytes"
 
 pub data Upload { keyed: KeyedAmount, capture: Capture, front: Image, back: Image, key: UploadKey? }
 
-// Each upload has files of its own, so this compares the images by their hashes.
-pub fn Upload.repeats(self, earlier: Upload) -> Bool {
-  @key == earlier.key
-    and @keyed == earlier.keyed
-    and @capture == earlier.capture
-    and @front.file.sha256 == earlier.front.file.sha256
-    and @back.file.sha256 == earlier.back.file.sha256
+// What a resend has in common with its upload. It has the images' hashes in place of their files,
+// so it can be made when they can't be stored.
+pub data Fingerprint {
+  keyed: KeyedAmount,
+  capture: Capture,
+  front_sha256: Text,
+  back_sha256: Text,
+  key: UploadKey?,
+}
+
+pub fn Upload.fingerprint(self) -> Fingerprint {
+  Upload { keyed, capture, front, back, key } = self
+  Fingerprint {
+    keyed,
+    capture,
+    front_sha256: front.file.sha256,
+    back_sha256: back.file.sha256,
+    key,
+  }
 }
 
 // Two uploads of one check have the same digits in their account line, and the same cents.

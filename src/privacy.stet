@@ -9,7 +9,7 @@ import error
 import time { Date }
 import server/http { MaybeStaff, SignedIn }
 import server/saved_state { Tx }
-import ./item { Upload }
+import ./item { Fingerprint, Upload }
 import ./state { State }
 
 type Outcome<T> = answered(T) | refused(error.Error)
@@ -78,14 +78,14 @@ pub fn correcting_tells_nothing(
 pub fn resending_tells_nothing(
   a: State,
   b: State,
-  tx: Tx,
-  upload: Upload,
+  member_id: Text,
+  upload: Fingerprint,
   corrected_id: Str?,
 ) -> ProofOnly<Bool> fails nothing {
-  proved require a.agrees_on_rows_of(tx.user_id, b)
+  proved require a.agrees_on_rows_of(member_id, b)
   claim result
 
-  in_a = outcome(() => a.find_repeat(tx, upload, corrected_id))
-  in_b = outcome(() => b.find_repeat(tx, upload, corrected_id))
+  in_a = outcome(() => a.find_repeat(member_id, upload, corrected_id))
+  in_b = outcome(() => b.find_repeat(member_id, upload, corrected_id))
   proof_only(identical(in_a, in_b))
 }

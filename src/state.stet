@@ -13,7 +13,8 @@ import server/saved_state { Tx }
 import server/store
 import ./decision
 import ./item {
-  Attempt, EarlierItem, Item, Note, Posting, Refusal, Return, ReturnReason, Stamp, Standing, Upload,
+  Attempt, EarlierItem, Fingerprint, Item, Note, Posting, Refusal, Return, ReturnReason, Stamp,
+  Standing, Upload,
 }
 import ./money { Amount, Usd }
 import ./paging { WantedPage }

@@ -1,8 +1,10 @@
 // Reads the form that the capture app uploads. A form that can't be read is refused with a 4xx, so
 // it's no decision: it makes no item, and doesn't use up a correction.
+import codec
 import error
 import json
 import multipart
+import sha256
 import ./decision { Capture, KeyedAmount }
 import ./money { Usd }
 
@@ -18,6 +20,9 @@ pub table ImageFormat | media_type: Str {
 
 pub data Photo { format: ImageFormat, bytes: [u8] }
 pub data UploadForm { keyed: KeyedAmount, capture: Capture, front: Photo, back: Photo }
+
+// The hash that the photo would have as an `attachments.File`.
+pub fn Photo.hash(self) -> Text { codec.hex(sha256.sha256(@bytes)) }
 
 pub fn read(form: multipart.Form) -> UploadForm {
   UploadForm {
