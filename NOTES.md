@@ -110,3 +110,9 @@
   login or new password lets them back in, even if the setting is dropped or `STAFF_EMAIL` names them.
 - If `FORMER_STAFF` has an address that wasn't a staff account before this start, the server names it
   and doesn't start. That start shuts nobody out, and adds no staff.
+- If `STAFF_EMAIL` never was staff and can't be added, the server exits with 2, having shut out
+  `FORMER_STAFF`. It names `STAFF_EMAIL` for a member's or an invitee's address, for text that's no
+  address, or if the account can't be saved. It names `STAFF_PASSWORD` for one that's missing, too
+  short or too common. If both are at fault, it names the address.
+- If `STAFF_EMAIL` is or was staff, or is unset or empty, `STAFF_PASSWORD` is ignored. The server then
+  starts even if that leaves it with no teller.

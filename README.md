@@ -16,7 +16,7 @@ balance each business day. It keeps its data and the images in one folder.
 | `SMTP` | The mail relay's HOST:PORT, or `log` to print mail while you try it. The relay must offer TLS, from the start on port 465, or by STARTTLS on any other. It may take up to 15 seconds over each reply | needed |
 | `SMTP_LOGIN` | user:password@HOST, if the relay needs a login | none |
 | `MAIL_FROM` | The address that mail comes from | needed |
-| `STAFF_EMAIL`, `STAFF_PASSWORD` | Adds a staff account at startup, once for each address | none |
+| `STAFF_EMAIL`, `STAFF_PASSWORD` | Adds a staff account at startup, once for each address. If the address never was staff and can't be added, the server names the setting at fault and doesn't start | none |
 | `FORMER_STAFF` | Addresses of staff to shut out at startup, with commas between. **It can't be undone,** even by dropping the setting. An address that never was staff stops the server from starting | none |
 | `CORRECTION_WINDOW` | How long after its rejection an item may be corrected, from `1s` to `365d` | `72h` |
 | `DAILY_ITEMS` | How many new items a member may make on one business day, accepted or rejected, from 1 to 100000 | `50` |
@@ -187,6 +187,8 @@ totals disagree with the items.
 - No request is answered until the step that shuts out former staff has succeeded. That it finds the
   right accounts and keeps them out is only tested, though the program doesn't compile if any code
   enables an account again.
+- No request is answered until the step that adds `STAFF_EMAIL` has succeeded, and that step comes
+  after the one that shuts out former staff. That it fails when it should is only tested.
 - No request is answered until the step that marks earlier releases' postings has succeeded. It finds
   just the items that left the queue with no record. That it goes on to mark them all is only tested.
 

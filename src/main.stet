@@ -17,6 +17,7 @@ import ./days
 import ./deposits
 import ./earlier_postings
 import ./former_staff
+import ./new_staff
 import ./notices
 import ./policy
 import ./posting
@@ -44,6 +45,10 @@ claim before saved_state.Database<State>.open(_, options) {
 
 // No request is answered until former staff have been shut out.
 claim before http.serve { former_staff.shut_out returned _ }
+
+// Nor until the new teller is there. Failing to add them mustn't leave a former one in.
+claim before http.serve { new_staff.add returned _ }
+claim before new_staff.add { former_staff.shut_out returned _ }
 
 // Nor until every item that counts as posted says so, or its check could be posted again.
 claim before http.serve { earlier_postings.mark_all returned _ }
@@ -87,7 +92,7 @@ fn main() {
 
   with settings.Given = given_policy, saved_state.Store = database.open(store_options) {
     former_staff.shut_out(leavers)
-    members.add_admin_from_env("STAFF_EMAIL", "STAFF_PASSWORD", database, role: staff_role)
+    new_staff.add()
     earlier_postings.mark_all()
     cores.each(config.core_count(port), _ => {
       relay = mail_relay()
