@@ -1,13 +1,5 @@
 # Notes
 
-## Open questions
-
-- Should a member be warned when it was another member who deposited the check before? The ticket for
-  `deposited_before` matches checks as the queue's marks do, and those go across members. But the
-  warning would give away the other member's item, which rule 6 forbids, and even a bare warning would
-  let anyone test whether a check had been deposited. So only a member's own items count. The teller
-  still sees the mark, and posting still refuses the second item.
-
 ## What must always hold
 
 1. A check is accepted only if the amount that I keyed is the amount that was read, to the cent, its

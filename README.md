@@ -22,7 +22,7 @@ balance each business day. It keeps its data and the images in one folder.
 | `DAILY_ITEMS` | How many new items a member may make on one business day, accepted or rejected, from 1 to 100000 | `50` |
 | `TIME_ZONE` | The zone of business days, such as `America/Chicago` | UTC |
 | `CUTOFF` | The local time at which a business day ends, such as `17:00` | midnight |
-| `HOLIDAYS` | Dates that aren't business days, such as `2027-07-05,2027-09-06` | none |
+| `HOLIDAYS` | Dates that aren't business days, such as `2027-07-05,2027-09-06`. **List a holiday before any deposit counts toward it.** Such a deposit stays on that day, and its member gets a fresh limit for the next | none |
 | `HOST`, `PORT`, `DATA` | Where it listens, and its folder | `127.0.0.1`, `8080`, `data` |
 | `STET_BEHIND_PROXY` | Set it to `https` behind a proxy that adds TLS. Otherwise all callers count as one, and anyone can use up everyone's requests for a new password | none |
 
