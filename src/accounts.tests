@@ -1,6 +1,8 @@
 import tasks
 import server/scenarios { TestClient, anonymous, checkpoint, wait }
-import ./helpers { good, outcome, use_code, new_member, invite, mailed_code, teller, with_server }
+import ./helpers {
+  good, invite, mailed_code, new_member, outcome, teller, try_login, use_code, with_server,
+}
 
 with scenarios
 
@@ -36,9 +38,7 @@ test "a member who forgets their password chooses another with a mailed code" {
     expect use_code(code, "another password").status() == 204
     expect use_code(code, "a third password").status() == 403
     expect ann.post("/logout", "").status() == 401
-
-    login = `{"name":"ann@example.com","password":"another password"}`
-    expect anonymous().post("/login", login).status() == 200
+    expect try_login("ann", "another password").status() == 200
   })
 }
 
@@ -89,8 +89,7 @@ test "a deposit that races with a lower limit is judged by the one or the other"
 
 test "staff can't give themselves a limit, and so can't deposit" {
   with_server(() => {
-    login = anonymous().post("/login", `{"name":"teller@example.com","password":"teller password"}`)
-    staff = teller()
+    (login, staff) = (try_login("teller"), teller())
     expect set_limit(staff, login.text_at("id"), "100").status() == 404
     expect invite(staff, "teller", "100").status() == 409
     expect good("10").deposit(staff).text_at("error") == "not_enrolled"

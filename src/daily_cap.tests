@@ -5,7 +5,7 @@ import server/scenarios {
   Reply, checkpoint, count_files_containing, kill, move_clock, start, stored_rows, wait,
 }
 import ./helpers {
-  Check, good, new_member, outcome, teller, unendorsed, with_key, with_server, with_settings,
+  Check, good, new_member, outcome, unendorsed, with_key, with_server, with_settings,
 }
 
 with scenarios

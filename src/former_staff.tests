@@ -1,36 +1,16 @@
-import json
 import server/scenarios {
-  Reply, TestClient, anonymous, as_user, checkpoint, fill_in_path, kill, power_loss,
-  program_is_running, served_routes, start, wait,
+  anonymous, checkpoint, fill_in_path, kill, power_loss, program_is_running, served_routes, start,
+  wait,
 }
 import ./helpers {
-  good, invite, log_in, mailed_code, new_member, teller, use_code, with_server, with_settings,
+  good, invite, log_in, mailed_code, new_member, start_with_staff, teller, try_login, use_code,
+  with_server,
 }
 
 with scenarios
 
-const new_password: Str = "a successor's password"
-
-// Restarts with new@example.com as staff.
-fn start_without(former_staff: Str) {
-  start([
-    "STAFF_EMAIL=new@example.com",
-    "STAFF_PASSWORD={new_password}",
-    "FORMER_STAFF={former_staff}",
-  ])
-}
-
-fn try_login(name: Str, password: Str) -> Reply {
-  anonymous().post(
-    "/login",
-    json.object().put("name", "{name}@example.com").put("password", password).finish(),
-  )
-}
-
-fn new_teller() -> TestClient { as_user("new").with_login(try_login("new", new_password)) }
-
 fn is_shut_out(name: Str) -> Bool {
-  reply = try_login(name, "{name} password")
+  reply = try_login(name)
   reply.status() == 403 and reply.text_at("error") == "shut_out"
 }
 
@@ -41,9 +21,11 @@ fn forget_password(name: Str) {
 test "a former teller is shut out, and nobody else is" {
   with_server(() => {
     (ann, leaver) = (new_member("ann"), teller())
-    start_without(each("teller@example.com", " Teller@EXAMPLE.com ,teller@example.com,"))
+    start_with_staff(
+      former_staff: each("teller@example.com", " Teller@EXAMPLE.com ,teller@example.com,")
+    )
     expect leaver.get("/staff/queue").status() == 401 and is_shut_out("teller")
-    expect new_teller().get("/staff/queue").status() == 200
+    expect log_in("successor").get("/staff/queue").status() == 200
     expect ann.get("/me").status() == 200
   })
 }
@@ -52,7 +34,7 @@ test "a former teller's token gets 401 from every route that needs one" {
   with_server(() => {
     (ann, leaver) = (new_member("ann"), teller())
     ids = [good("10").deposit(ann).text_at("id"), ann.get("/me").text_at("id"), "front"]
-    start_without("teller@example.com")
+    start_with_staff(former_staff: "teller@example.com")
 
     public = ["/login", "/forgot", "/password", "/healthz"]
     expect served_routes().size > public.size
@@ -72,18 +54,14 @@ test "no later setting, code or invitation lets a former teller back in" {
     forget_password("teller")
     code = mailed_code(since, "teller")
 
-    start_without("teller@example.com")
+    start_with_staff(former_staff: "teller@example.com")
     power_loss()
     if each(false, true) { start([]) }  // with the same settings
-    start([
-      "STAFF_EMAIL=teller@example.com",
-      "STAFF_PASSWORD={each("teller", "another")} password",
-      "FORMER_STAFF=",
-    ])
+    start_with_staff("teller@example.com", each("teller password", "another password"))
 
     since = checkpoint()
     expect use_code(code, "another password").text_at("error") == "bad_code"
-    expect invite(new_teller(), "teller", "100").status() == 409
+    expect invite(log_in("successor"), "teller", "100").status() == 409
     wait(11m)
     forget_password("teller")
     wait(1m)
@@ -96,7 +74,7 @@ test "no later setting, code or invitation lets a former teller back in" {
 
 test "each address in the list is shut out, even if STAFF_EMAIL names it" {
   with_server(() => {
-    start(["STAFF_EMAIL=Émile@example.com", "STAFF_PASSWORD=émile password"])
+    start_with_staff("Émile@example.com", "émile password")
     leavers = [teller(), log_in("émile")]
     start(["FORMER_STAFF=teller@example.com, émile@example.com"])
     expect leavers.all(leaver => leaver.get("/staff/queue").status() == 401)
@@ -105,18 +83,18 @@ test "each address in the list is shut out, even if STAFF_EMAIL names it" {
 }
 
 test "an address that never was staff stops the start, which names it and changes nothing" {
-  slip = each("telller@example.com", "ann@example.com", "new@example.com")
+  slip = each("telller@example.com", "ann@example.com", "successor@example.com")
   with_server(() => {
     _ = new_member("ann")
     kill()
     since = checkpoint()
-    start_without(each(slip, "teller@example.com,{slip}"))
+    start_with_staff(former_staff: each(slip, "teller@example.com,{slip}"))
     expect not program_is_running() and since.exit_codes() == [2]
     expect since.was_logged("FORMER_STAFF: \"{slip}\" never was a staff account")
 
-    start(["STAFF_EMAIL=teller@example.com", "STAFF_PASSWORD=teller password", "FORMER_STAFF="])
+    start_with_staff("teller@example.com", "teller password")
     expect log_in("ann").get("/me").status() == 200 and teller().get("/staff/queue").status() == 200
-    expect try_login("new", new_password).status() == 401
+    expect try_login("successor").status() == 401
   })
 }
 
@@ -127,7 +105,7 @@ test "whatever fails as it starts, the server never answers a former teller" {
     leaver = teller()
     kill()
     reply = simulate(() => {
-      start_without("teller@example.com")
+      start_with_staff(former_staff: "teller@example.com")
       leaver.get("/staff/queue")
     })
 

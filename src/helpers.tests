@@ -4,7 +4,7 @@ import json
 import multipart
 import server/scenarios {
   Checkpoint, Reply, TestClient, anonymous, as_user, becomes_true, checkpoint, last_as_reply,
-  mail_relay_address,
+  mail_relay_address, start,
 }
 import ./main
 
@@ -23,10 +23,23 @@ pub fn with_settings(settings: [Str], scene: fn()) {
 
 pub fn with_server(scene: fn()) { with_settings([], scene) }
 
-pub fn log_in(name: Str) -> TestClient {
-  login = json.object().put("name", "{name}@example.com").put("password", "{name} password")
-  as_user(name).with_login(anonymous().post("/login", login.finish()))
+// Restarts the server with these settings for staff.
+pub fn start_with_staff(
+  address: Str = "successor@example.com",
+  password: Str = "successor password",
+  former_staff: Str = "",
+) {
+  start(["STAFF_EMAIL={address}", "STAFF_PASSWORD={password}", "FORMER_STAFF={former_staff}"])
 }
+
+// Ann's address is ann@example.com, and her password is "ann password" unless another is given.
+pub fn try_login(name: Str, password: Str? = none) -> Reply {
+  usual = "{name} password"
+  login = json.object().put("name", "{name}@example.com").put("password", password else usual)
+  anonymous().post("/login", login.finish())
+}
+
+pub fn log_in(name: Str) -> TestClient { as_user(name).with_login(try_login(name)) }
 
 pub fn teller() -> TestClient { log_in("teller") }
 

@@ -1,13 +1,7 @@
-import server/scenarios {
-  Checkpoint, anonymous, as_user, checkpoint, kill, program_is_running, start,
-}
-import ./helpers { invite, log_in, new_member, teller, with_server }
+import server/scenarios { Checkpoint, checkpoint, kill, program_is_running }
+import ./helpers { invite, log_in, new_member, start_with_staff, teller, with_server }
 
 with scenarios
-
-fn start_with(address: Str, password: Str, former_staff: Str) {
-  start(["STAFF_EMAIL={address}", "STAFF_PASSWORD={password}", "FORMER_STAFF={former_staff}"])
-}
 
 // Whether the server exited without listening, and named this setting and not the other.
 fn was_stopped_by(since: Checkpoint, setting: Str) -> Bool {
@@ -19,8 +13,8 @@ fn was_stopped_by(since: Checkpoint, setting: Str) -> Bool {
 
 test "a new teller who can't be added stops the start, which still shuts out the old one" {
   (address, password, setting) = each(
-    ("new@example.com", "new password", "STAFF_PASSWORD"),
-    ("new@example.com", "abc", "STAFF_PASSWORD"),
+    ("successor@example.com", "new password", "STAFF_PASSWORD"),
+    ("successor@example.com", "abc", "STAFF_PASSWORD"),
     ("ann@example.com", "bea password", "STAFF_EMAIL"),
   )
 
@@ -28,13 +22,11 @@ test "a new teller who can't be added stops the start, which still shuts out the
     (ann, leaver) = (new_member("ann"), teller())
     kill()
     since = checkpoint()
-    start_with(address, password, "teller@example.com")
+    start_with_staff(address, password, "teller@example.com")
     expect was_stopped_by(since, setting)
 
-    start_with("new@example.com", "a successor's password", "")
-    login = `{"name":"new@example.com","password":"a successor's password"}`
-    successor = as_user("new").with_login(anonymous().post("/login", login))
-    expect successor.get("/staff/queue").status() == 200
+    start_with_staff()
+    expect log_in("successor").get("/staff/queue").status() == 200
     expect leaver.get("/staff/queue").status() == 401 and ann.get("/staff/queue").status() == 403
   })
 }
@@ -58,11 +50,11 @@ test "the server starts just when STAFF_EMAIL is empty, or by then is or was sta
   with_server(() => {
     _ = new_member("ann")
     expect invite(teller(), "bo", "100").status() == 201
-    start_with("old@example.com", "a leaver's password", "")
+    start_with_staff("old@example.com", "a leaver's password")
     kill()
 
     since = checkpoint()
-    start_with(address.text, password, "old@example.com")
+    start_with_staff(address.text, password, "old@example.com")
     if address.is_staff {
       expect teller().get("/staff/queue").status() == 200
     } else if address != :unused {
@@ -80,7 +72,7 @@ test "whatever fails as it starts, the server never runs without its new teller"
   set_time_limit(5m)
   with_server(() => {
     kill()
-    simulate(() => start_with("bea@example.com", "bea password", ""))
+    simulate(() => start_with_staff("bea@example.com", "bea password"))
     expect log_in("bea").get("/staff/queue").status() == 200
   })
 }

@@ -1,8 +1,8 @@
 import tasks
 import server/scenarios { kill, move_clock, start }
 import ./helpers {
-  distinct, good, log_in, new_member, outcome, send_back, teller, unendorsed, with_key, with_server,
-  with_settings,
+  distinct, good, log_in, new_member, outcome, send_back, start_with_staff, teller, unendorsed,
+  with_key, with_server, with_settings,
 }
 
 with scenarios
@@ -99,11 +99,7 @@ test "an item still names its teller once they've been shut out" {
   with_server(() => {
     id = good("10").deposit(new_member("ann")).text_at("id")
     _ = teller().delete("/staff/queue/{id}")
-    start([
-      "STAFF_EMAIL=successor@example.com",
-      "STAFF_PASSWORD=successor password",
-      "FORMER_STAFF=teller@example.com",
-    ])
+    start_with_staff(former_staff: "teller@example.com")
 
     reply = send_back(log_in("successor"), id, "unpaid")
     expect reply.text_at("posted.by") == "teller@example.com"
