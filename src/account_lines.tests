@@ -1,6 +1,6 @@
 // An upload whose account line wasn't fully read can't be matched with other uploads of its check.
 import server/scenarios { checkpoint, last_as_reply, wait }
-import ./helpers { Check, good, new_member, outcome, teller, with_server }
+import ./helpers { Check, good, new_member, outcome, post_item, teller, with_server }
 
 with scenarios
 
@@ -25,8 +25,8 @@ test "a check with an unread digit is rejected, and its correction is matched wi
     b = unread.text_at("id")
     corrected = good("60").correct(ann, b)
     expect outcome(corrected) == "accepted" and corrected.text_at("deposited_before.id") == a
-    expect staff.delete("/staff/queue/{a}").status() == 204
-    refusal = staff.delete("/staff/queue/{b}")
+    expect post_item(staff, a).status() == 204
+    refusal = post_item(staff, b)
     expect refusal.status() == 409 and refusal.text_at("error") == "check_already_posted"
   })
 }

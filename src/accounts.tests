@@ -1,7 +1,8 @@
 import tasks
 import server/scenarios { TestClient, anonymous, checkpoint, wait }
 import ./helpers {
-  good, invite, mailed_code, new_member, outcome, teller, try_login, use_code, with_server,
+  good, invite, mailed_code, member_id, new_member, outcome, set_limit, teller, try_login, use_code,
+  with_server,
 }
 
 with scenarios
@@ -42,10 +43,6 @@ test "a member who forgets their password chooses another with a mailed code" {
   })
 }
 
-fn set_limit(client: TestClient, id: Str, daily_limit: Str) -> scenarios.Reply {
-  client.put("/staff/members/{id}/limit", "\{\"daily_limit\":{daily_limit}}")
-}
-
 test "staff find a member by their address, and see what the member sees of their limit" {
   with_server(() => {
     (ann, staff) = (new_member("ann", "100"), teller())
@@ -61,7 +58,7 @@ test "staff find a member by their address, and see what the member sees of thei
 test "a new limit applies at once, and takes nothing back" {
   with_server(() => {
     (ann, staff) = (new_member("ann", "100"), teller())
-    id = ann.get("/me").text_at("id")
+    id = member_id(ann)
     item_id = good("150").deposit(ann).text_at("id")
     expect set_limit(ann, id, "200").status() == 403
     expect set_limit(staff, "nobody", "200").status() == 404
@@ -77,7 +74,7 @@ test "a new limit applies at once, and takes nothing back" {
 test "a deposit that races with a lower limit is judged by the one or the other" {
   with_server(() => {
     (ann, staff) = (new_member("ann", "100"), teller())
-    id = ann.get("/me").text_at("id")
+    id = member_id(ann)
     (item, lowered) = simulate(only: [], () => {
       tasks.all(() => good("60").deposit(ann), () => set_limit(staff, id, "0"))
     })

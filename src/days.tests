@@ -1,6 +1,7 @@
 import server/scenarios { kill, move_clock, start }
 import ./helpers {
-  day_figures, distinct, good, new_member, send_back, teller, unendorsed, with_server,
+  day_figures, distinct, good, new_member, post_anyway, post_item, send_back, teller, unendorsed,
+  with_server,
 }
 
 with scenarios
@@ -15,7 +16,7 @@ test "a day has each item that was accepted for it, in the group where it stands
 
     move_clock(24h)
     _ = good("50").correct(ann, mended)
-    for id in ids[..2] { _ = staff.delete("/staff/queue/{id}") }
+    for id in ids[..2] { _ = post_item(staff, id) }
     for id in ids[1..] { _ = send_back(staff, id, "unpaid") }
 
     kill()
@@ -34,7 +35,7 @@ test "a check that was posted twice counts twice" {
     staff = teller()
     for name in ["ann", "bo"] {
       id = good("300").deposit(new_member(name)).text_at("id")
-      _ = staff.delete("/staff/queue/{id}?allow_duplicate=true")
+      _ = post_anyway(staff, id)
     }
 
     expect day_figures(staff, "2027-03-01") == "2 600.00, 0 0.00, 2 600.00, 0 0.00, 0 0.00"

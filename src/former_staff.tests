@@ -3,8 +3,8 @@ import server/scenarios {
   wait,
 }
 import ./helpers {
-  good, invite, log_in, mailed_code, new_member, start_with_staff, teller, try_login, use_code,
-  with_server,
+  good, invite, log_in, mailed_code, member_id, new_member, start_with_staff, teller, try_login,
+  use_code, with_server,
 }
 
 with scenarios
@@ -33,7 +33,7 @@ test "a former teller is shut out, and nobody else is" {
 test "a former teller's token gets 401 from every route that needs one" {
   with_server(() => {
     (ann, leaver) = (new_member("ann"), teller())
-    ids = [good("10").deposit(ann).text_at("id"), ann.get("/me").text_at("id"), "front"]
+    ids = [good("10").deposit(ann).text_at("id"), member_id(ann), "front"]
     start_with_staff(former_staff: "teller@example.com")
 
     public = ["/login", "/forgot", "/password", "/healthz"]

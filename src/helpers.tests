@@ -66,6 +66,12 @@ pub fn new_member(name: Str, daily_limit: Str = "1000") -> TestClient {
   log_in(name)
 }
 
+pub fn member_id(member: TestClient) -> Text { member.get("/me").text_at("id") }
+
+pub fn set_limit(staff: TestClient, id: Str, daily_limit: Str) -> Reply {
+  staff.put("/staff/members/{id}/limit", "\{\"daily_limit\":{daily_limit}}")
+}
+
 // What the capture app would upload for one check. Each image is a header and then its photo.
 pub data Check {
   keyed: Text,
@@ -126,6 +132,16 @@ pub fn outcome(item: Reply) -> Text {
 
 pub fn with_key(client: TestClient, key: Str) -> TestClient {
   client.with_header("idempotency-key", key)
+}
+
+// Asks for an item to be recorded as posted.
+pub fn post_item(staff: TestClient, id: Str, query: Str = "") -> Reply {
+  staff.delete("/staff/queue/{id}{query}")
+}
+
+// The same, even if another item of its check is posted.
+pub fn post_anyway(staff: TestClient, id: Str) -> Reply {
+  post_item(staff, id, "?allow_duplicate=true")
 }
 
 // Asks for an item to be returned to its member.

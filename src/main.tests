@@ -2,7 +2,9 @@
 import server/access_test { Customer }
 import server/request_search
 import server/scenarios
-import ./helpers { good, new_member, log_in, send_back, teller, unendorsed, with_key, with_server }
+import ./helpers {
+  good, log_in, new_member, post_anyway, send_back, teller, unendorsed, with_key, with_server,
+}
 
 with scenarios
 
@@ -21,7 +23,7 @@ fn set_up_customer(name: Str) -> Customer {
   staff = teller()
   (posted, waiting) =
     (good("40").deposit(member).text_at("id"), good("50").deposit(member).text_at("id"))
-  _ = staff.delete("/staff/queue/{posted}?allow_duplicate=true")
+  _ = post_anyway(staff, posted)
   _ = send_back(staff, posted, "other", "a note for {name}")
   _ = send_back(staff, waiting, "not_endorsed")
   _ = staff.get("/staff/days/2027-03-01")

@@ -6,7 +6,10 @@ import time
 import server/scenarios {
   Checkpoint, Reply, TestClient, checkpoint, kill, last_as_reply, move_clock, start, wait,
 }
-import ./helpers { Check, day_figures, new_member, outcome, send_back, teller, with_settings }
+import ./helpers {
+  Check, day_figures, member_id, new_member, outcome, post_anyway, post_item, send_back, set_limit,
+  teller, with_settings,
+}
 
 with scenarios
 
@@ -175,7 +178,7 @@ fn Model.refusal(self, item: ModelItem) -> Text? {
 }
 
 fn Model.post(edit self, id: Str, allows_duplicate: Bool) {
-  reply = @staff.delete("/staff/queue/{id}?allow_duplicate={allows_duplicate}")
+  reply = post_item(@staff, id, "?allow_duplicate={allows_duplicate}")
   at = @accepted.find_where(it => it.id == id and it.is_waiting()) else {
     expect reply.status() == 404
     return
@@ -258,8 +261,7 @@ fn Model.act(edit self, action: Action, since: Checkpoint) -> Bool {
       expect Form.small.check().correct(stranger, @items[at].id).status() == 404
     }
     :set_limit(member, limit) => {
-      path = "/staff/members/{@client(member).get("/me").text_at("id")}/limit"
-      expect @staff.put(path, "\{\"daily_limit\":{limit.dollars}}").status() == 200
+      expect set_limit(@staff, member_id(@client(member)), "{limit.dollars}").status() == 200
       @limits[Int(member)] = limit.dollars
     }
     :post(back) => if @pick(back) is some(at) { @post(@items[at].id, false) }

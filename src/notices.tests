@@ -4,7 +4,8 @@ import server/scenarios {
   set_peer, start, wait,
 }
 import ./helpers {
-  Check, good, new_member, send_back, teller, unendorsed, with_key, with_server, with_settings,
+  Check, good, new_member, post_item, send_back, teller, unendorsed, with_key, with_server,
+  with_settings,
 }
 
 with scenarios
@@ -146,7 +147,7 @@ test "a return after posting is mailed too, and a blank note isn't" {
   with_server(() => {
     (ann, staff) = (new_member("ann"), teller())
     id = good("600").deposit(ann).text_at("id")
-    _ = staff.delete("/staff/queue/{id}")
+    _ = post_item(staff, id)
     wait(1m)
 
     since = checkpoint()

@@ -2,7 +2,8 @@ import json
 import tasks
 import server/scenarios { TestClient, checkpoint, kill, move_clock, start, wait }
 import ./helpers {
-  Check, good, log_in, new_member, outcome, teller, unendorsed, with_key, with_server,
+  Check, good, log_in, member_id, new_member, outcome, post_anyway, post_item, teller, unendorsed,
+  with_key, with_server,
 }
 import ./money { Usd }
 
@@ -27,7 +28,7 @@ test "accepted items are queued in the order of their acceptance, and rejected o
 
     cursor = staff.get("/staff/queue?limit=1").text_at("next")
     page = staff.get("/staff/queue?from={cursor}")
-    expect page.text_at("items.0.member_id") == ann.get("/me").text_at("id")
+    expect page.text_at("items.0.member_id") == member_id(ann)
     expect page.json_at("items.0.amount") == "10.00"
     expect page.text_at("items.0.account_line") == "T9T 8U 7"
     expect page.text_at("items.0.business_day") == "2027-03-02"
@@ -45,7 +46,7 @@ test "an entry has its member's address, beside its other fields" {
     queue = teller().get("/staff/queue")
     entry = json.object()
       .put("id", item.text_at("id"))
-      .put("member_id", ann.get("/me").text_at("id"))
+      .put("member_id", member_id(ann))
       .put("member_email", "ann@example.com")
       .put("amount", Usd.read("10.00"))
       .put("account_line", good("10").account_line)
@@ -61,11 +62,9 @@ test "an item leaves the queue once, and doesn't come back or free any of the li
   with_server(() => {
     (ann, staff) = (with_key(new_member("ann", "10"), "k"), teller())
     id = good("10").deposit(ann).text_at("id")
-    expect ann.get("/staff/queue").status() == 403
-      and ann.delete("/staff/queue/{id}").status() == 403
+    expect ann.get("/staff/queue").status() == 403 and post_item(ann, id).status() == 403
 
-    statuses =
-      simulate(only: [], () => tasks.map_index(2, _ => staff.delete("/staff/queue/{id}").status()))
+    statuses = simulate(only: [], () => tasks.map_index(2, _ => post_item(staff, id).status()))
     expect statuses.sorted() == [204, 404]
 
     kill()
@@ -85,7 +84,7 @@ test "a posting is recorded and isn't mailed, and only staff are shown its telle
 
     wait(1h)
     since = checkpoint()
-    expect staff.delete("/staff/queue/{id}").status() == 204
+    expect post_item(staff, id).status() == 204
     wait(1m)
     expect since.outgoing_calls("MAIL").is_empty()
 
@@ -107,20 +106,20 @@ test "a check that's posted isn't posted again, unless the teller allows it" {
     (ann, bo, staff) = (new_member("ann"), new_member("bo"), teller())
     a = good("300").deposit(ann).text_at("id")
     b = good("300").deposit(bo).text_at("id")
-    expect staff.delete("/staff/queue/{b}").status() == 204
+    expect post_item(staff, b).status() == 204
 
     for query in ["", "?allow_duplicate=false"] {
-      refusal = staff.delete("/staff/queue/{a}{query}")
+      refusal = post_item(staff, a, query)
       expect refusal.status() == 409 and refusal.text_at("error") == "check_already_posted"
       expect refusal.text_at("message") == "This check has been posted already, as item {b}."
       expect queued_ids(staff) == [a] and ann.get("/deposits/{a}").json_at("posted") == "null"
       start([])
     }
 
-    expect staff.delete("/staff/queue/{a}?allow_duplicate=maybe").status() == 400
-    expect staff.delete("/staff/queue/{a}?allow_duplicate=true").status() == 204
-    expect staff.delete("/staff/queue/{a}?allow_duplicate=true").status() == 404
-    expect staff.delete("/staff/queue/{b}").status() == 404
+    expect post_item(staff, a, "?allow_duplicate=maybe").status() == 400
+    expect post_anyway(staff, a).status() == 204
+    expect post_anyway(staff, a).status() == 404
+    expect post_item(staff, b).status() == 404
   })
 }
 
@@ -130,7 +129,7 @@ test "posting matches a check by the digits and the amount of its accepted uploa
     misread = Check { ..unendorsed("10"), account_line: "misread 9" }
     mended = misread.deposit(ann).text_at("id")
     _ = good("10").correct(ann, mended)
-    expect staff.delete("/staff/queue/{mended}").status() == 204
+    expect post_item(staff, mended).status() == 204
 
     for (check, status) in [
       (Check { ..good("10"), account_line: "⑆123456780⑆4455667⑈1001" }, 409),
@@ -138,7 +137,7 @@ test "posting matches a check by the digits and the amount of its accepted uploa
       (Check { ..misread, is_endorsed: true }, 204),
       (good("10.01"), 204),
     ] {
-      expect staff.delete("/staff/queue/{check.deposit(ann).text_at("id")}").status() == status
+      expect post_item(staff, check.deposit(ann).text_at("id")).status() == status
     }
   })
 }
@@ -148,9 +147,8 @@ test "of eight items for one check that are posted at once, one is" {
   with_server(() => {
     (ann, staff) = (new_member("ann"), teller())
     ids = List.filled_by(8, _ => good("10").deposit(ann).text_at("id"))
-    statuses = simulate(only: [], () => {
-      tasks.map_index(8, i => staff.delete("/staff/queue/{ids[i]}").status())
-    })
+    statuses =
+      simulate(only: [], () => { tasks.map_index(8, i => post_item(staff, ids[i]).status()) })
 
     expect statuses.count(it => it == 204) == 1 and statuses.count(it => it == 409) == 7
     expect queued_ids(staff).size == 7
@@ -173,7 +171,7 @@ test "a check that was accepted before is marked, whoever sent it and however it
 
     expect queue.text_at("items.3.possible_duplicate_of") == first
 
-    _ = staff.delete("/staff/queue/{first}")
+    _ = post_item(staff, first)
     expect staff.get("/staff/queue").text_at("items.2.possible_duplicate_of") == first
   })
 }

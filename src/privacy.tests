@@ -1,7 +1,10 @@
 // The proofs in privacy.stet stop short of the handlers, so this tests the whole server.
 import server/scenarios { Reply, TestClient, anonymous }
 import server/two_worlds
-import ./helpers { good, new_member, send_back, teller, unendorsed, with_key, with_server }
+import ./helpers {
+  good, member_id, new_member, post_item, send_back, set_limit, teller, unendorsed, with_key,
+  with_server,
+}
 
 with scenarios
 
@@ -20,11 +23,8 @@ fn Secret.make(self, ann: TestClient, rejected_id: Str, accepted_id: Str) -> Rep
     :rejection => unendorsed("60").deposit(with_key(ann, "k"))
     :accepted_correction => good("60").correct(with_key(ann, "k"), rejected_id)
     :rejected_correction => unendorsed("60").correct(with_key(ann, "k"), rejected_id)
-    :lower_limit => {
-      id = ann.get("/me").text_at("id")
-      teller().put("/staff/members/{id}/limit", `{"daily_limit":0}`)
-    }
-    :posting => teller().delete("/staff/queue/{accepted_id}")
+    :lower_limit => set_limit(teller(), member_id(ann), "0")
+    :posting => post_item(teller(), accepted_id)
     :return_to_member => send_back(teller(), accepted_id, "other", "a private note")
   }
 }

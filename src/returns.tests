@@ -1,8 +1,8 @@
 import tasks
 import server/scenarios { kill, move_clock, start }
 import ./helpers {
-  distinct, good, log_in, new_member, outcome, send_back, start_with_staff, teller, unendorsed,
-  with_key, with_server, with_settings,
+  distinct, good, log_in, member_id, new_member, outcome, post_anyway, post_item, send_back,
+  set_limit, start_with_staff, teller, unendorsed, with_key, with_server, with_settings,
 }
 
 with scenarios
@@ -38,8 +38,8 @@ test "a return before posting is final, and frees the limit for the check to be 
     expect good("700").deposit(with_key(ann, "a")).body == shown.body
     for (refusal, status, code) in [
       (good("700").correct(ann, a), 409, "not_rejected"),
-      (staff.delete("/staff/queue/{a}"), 404, "not_found"),
-      (staff.delete("/staff/queue/{a}?allow_duplicate=true"), 404, "not_found"),
+      (post_item(staff, a), 404, "not_found"),
+      (post_anyway(staff, a), 404, "not_found"),
       (send_back(staff, a, "unpaid"), 409, "already_returned"),
     ] {
       expect refusal.status() == status and refusal.text_at("error") == code
@@ -48,7 +48,7 @@ test "a return before posting is final, and frees the limit for the check to be 
     again = good("700").deposit(with_key(ann, "b"))
     expect outcome(again) == "accepted"
     expect staff.get("/staff/queue").text_at("items.0.possible_duplicate_of") == a
-    expect staff.delete("/staff/queue/{again.text_at("id")}").status() == 204
+    expect post_item(staff, again.text_at("id")).status() == 204
   })
 }
 
@@ -56,8 +56,8 @@ test "a return after posting frees the check to be posted, but none of the limit
   with_server(() => {
     (ann, bo, staff) = (new_member("ann"), new_member("bo"), teller())
     id = good("600").deposit(ann).text_at("id")
-    expect staff.delete("/staff/queue/{id}").status() == 204
-    found = staff.get("/staff/members/{ann.get("/me").text_at("id")}/deposits")
+    expect post_item(staff, id).status() == 204
+    found = staff.get("/staff/members/{member_id(ann)}/deposits")
     posted = found.json_at("items.0.posted")
     expect found.text_at("items.0.id") == id and posted != "null"
 
@@ -66,14 +66,14 @@ test "a return after posting frees the check to be posted, but none of the limit
     expect reply.text_at("returned.reason") == "unpaid" and reply.json_at("returned.note") == "null"
     expect ann.get("/me").json_at("accepted_today") == "600.00"
     expect outcome(distinct("500").deposit(ann)) == "rejected over_daily_limit"
-    expect staff.delete("/staff/queue/{good("600").deposit(bo).text_at("id")}").status() == 204
+    expect post_item(staff, good("600").deposit(bo).text_at("id")).status() == 204
   })
 }
 
 test "staff list a member's items as the member does, but with their tellers" {
   with_server(() => {
     (ann, bo, staff) = (new_member("ann"), new_member("bo"), teller())
-    path = "/staff/members/{ann.get("/me").text_at("id")}/deposits"
+    path = "/staff/members/{member_id(ann)}/deposits"
     expect staff.get(path).body == `{"items":[],"next":null}`
 
     oldest = good("10").deposit(ann).text_at("id")
@@ -84,7 +84,7 @@ test "staff list a member's items as the member does, but with their tellers" {
       expect staff.get("{path}{query}").body == ann.get("/deposits{query}").body
     }
 
-    _ = staff.delete("/staff/queue/{oldest}")
+    _ = post_item(staff, oldest)
     returned = send_back(staff, oldest, "unpaid")
     last_page = staff.get("{path}?from={staff.get("{path}?limit=2").text_at("next")}")
     expect last_page.json_at("items") == "[{returned.body}]"
@@ -98,7 +98,7 @@ test "staff list a member's items as the member does, but with their tellers" {
 test "an item still names its teller once they've been shut out" {
   with_server(() => {
     id = good("10").deposit(new_member("ann")).text_at("id")
-    _ = teller().delete("/staff/queue/{id}")
+    _ = post_item(teller(), id)
     start_with_staff(former_staff: "teller@example.com")
 
     reply = send_back(log_in("successor"), id, "unpaid")
@@ -111,12 +111,12 @@ test "a check that was posted twice stands posted until both are returned" {
   with_server(() => {
     (ann, staff) = (new_member("ann"), teller())
     ids = List.filled_by(3, _ => good("10").deposit(ann).text_at("id"))
-    for id in ids[..2] { _ = staff.delete("/staff/queue/{id}?allow_duplicate=true") }
+    for id in ids[..2] { _ = post_anyway(staff, id) }
 
     _ = send_back(staff, ids[0], "duplicate")
-    expect staff.delete("/staff/queue/{ids[2]}").text_at("message").contains(ids[1])
+    expect post_item(staff, ids[2]).text_at("message").contains(ids[1])
     _ = send_back(staff, ids[1], "duplicate")
-    expect staff.delete("/staff/queue/{ids[2]}").status() == 204
+    expect post_item(staff, ids[2]).status() == 204
   })
 }
 
@@ -125,7 +125,7 @@ test "an item is returned under a lowered limit, and still counts toward the cap
     (ann, staff) = (new_member("ann"), teller())
     larger = distinct("600").deposit(ann).text_at("id")
     smaller = distinct("300").deposit(ann).text_at("id")
-    _ = staff.put("/staff/members/{ann.get("/me").text_at("id")}/limit", `{"daily_limit":100}`)
+    _ = set_limit(staff, member_id(ann), "100")
 
     expect send_back(staff, smaller, "duplicate").status() == 200
     expect ann.get("/me").json_at("accepted_today") == "600.00"
@@ -164,7 +164,7 @@ test "of eight returns of one item that arrive together, one frees its amount" {
   with_server(() => {
     (ann, staff) = (new_member("ann"), teller())
     ids = List.filled_by(8, _ => good("10").deposit(ann).text_at("id"))
-    _ = staff.delete("/staff/queue/{ids[0]}")
+    _ = post_item(staff, ids[0])
     replies =
       simulate(only: [], () => tasks.map_index(8, _ => send_back(staff, ids[1], "duplicate")))
 
@@ -181,7 +181,7 @@ test "if a posting and a return arrive together, the limit is freed just when it
     (ann, staff) = (new_member("ann"), teller())
     id = good("10").deposit(ann).text_at("id")
     statuses = simulate(only: [], () => tasks.map_index(2, i => {
-      if i == 0 { staff.delete("/staff/queue/{id}") } else { send_back(staff, id, "unpaid") }
+      if i == 0 { post_item(staff, id) } else { send_back(staff, id, "unpaid") }
     })).map(reply => reply.status())
 
     was_posted = ann.get("/deposits/{id}").json_at("posted") != "null"

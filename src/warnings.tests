@@ -3,7 +3,7 @@ import json
 import tasks
 import server/scenarios { Reply, kill, move_clock, start }
 import ./helpers {
-  Check, good, new_member, outcome, send_back, teller, unendorsed, with_key, with_server,
+  Check, good, new_member, outcome, post_item, send_back, teller, unendorsed, with_key, with_server,
 }
 
 with scenarios
@@ -103,7 +103,7 @@ test "a returned item causes no warning, and a return changes none" {
     // C is now the earliest that counts, until it's returned, even after posting.
     d = good("200").deposit(ann)
     expect warning(d) == naming(c)
-    expect staff.delete("/staff/queue/{c.text_at("id")}").status() == 204
+    expect post_item(staff, c.text_at("id")).status() == 204
     expect warning(send_back(staff, c.text_at("id"), "unpaid")) == naming(b)
     expect warning(good("200").deposit(ann)) == naming(d)
   })
@@ -115,11 +115,11 @@ test "a posted correction is named with the time of the correction" {
     id = unendorsed("40").deposit(ann).text_at("id")
     move_clock(1m)
     a = good("40").correct(ann, id)
-    expect warning(a) == "null" and staff.delete("/staff/queue/{id}").status() == 204
+    expect warning(a) == "null" and post_item(staff, id).status() == 204
 
     b = good("40").deposit(ann)
     expect warning(b) == naming(a, "correction")
-    refusal = staff.delete("/staff/queue/{b.text_at("id")}")
+    refusal = post_item(staff, b.text_at("id"))
     expect refusal.status() == 409 and refusal.text_at("error") == "check_already_posted"
   })
 }
