@@ -85,7 +85,7 @@ pub data Check {
 pub fn good(amount: Str) -> Check { Check { keyed: amount, read: amount } }
 
 // A good check whose account line is its own.
-pub fn distinct(amount: Str) -> Check { Check { ..good(amount), account_line: "T9T 8U {amount}" } }
+pub fn distinct(amount: Str) -> Check { good(amount).with_line("T9T 8U {amount}") }
 
 pub fn unendorsed(amount: Str) -> Check { Check { ..good(amount), is_endorsed: false } }
 

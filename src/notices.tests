@@ -77,7 +77,7 @@ test "the mail for a check that was deposited before has its earlier time and re
     for _ in 0..2 {
       wait(1h)
       since = checkpoint()
-      again = Check { ..good("125.40"), account_line: "t123456780t4455667u1001" }.deposit(ann)
+      again = good("125.40").with_line("t123456780t4455667u1001").deposit(ann)
       letter = only_mail(since)
       expect letter.header("subject") == "Your deposit of $125.40 was accepted"
       expect letter.contains(

@@ -23,7 +23,7 @@ test "accepted items are queued in the order of their acceptance, and rejected o
     expect queued_ids(staff) == [direct]
 
     move_clock(24h)
-    corrected = Check { ..good("10"), account_line: "T9T 8U 7" }.correct(ann, mended)
+    corrected = good("10").with_line("T9T 8U 7").correct(ann, mended)
     expect queued_ids(staff) == [direct, mended]
 
     cursor = staff.get("/staff/queue?limit=1").text_at("next")
@@ -126,15 +126,15 @@ test "a check that's posted isn't posted again, unless the teller allows it" {
 test "posting matches a check by the digits and the amount of its accepted upload" {
   with_server(() => {
     (ann, staff) = (new_member("ann"), teller())
-    misread = Check { ..unendorsed("10"), account_line: "misread 9" }
+    misread = unendorsed("10").with_line("misread 9")
     mended = misread.deposit(ann).text_at("id")
     _ = good("10").correct(ann, mended)
     expect post_item(staff, mended).status() == 204
 
     for (check, status) in [
-      (Check { ..good("10"), account_line: "⑆123456780⑆4455667⑈1001" }, 409),
-      (Check { ..good("10"), account_line: "T123456780T 4455667U 10011" }, 204),
-      (Check { ..misread, is_endorsed: true }, 204),
+      (good("10").with_line("⑆123456780⑆4455667⑈1001"), 409),
+      (good("10").with_line("T123456780T 4455667U 10011"), 204),
+      (good("10").with_line(misread.account_line), 204),
       (good("10.01"), 204),
     ] {
       expect post_item(staff, check.deposit(ann).text_at("id")).status() == status
@@ -161,8 +161,8 @@ test "a check that was accepted before is marked, whoever sent it and however it
     _ = unendorsed("10").deposit(ann)
     first = good("10").deposit(ann).text_at("id")
     _ = good("11").deposit(ann)
-    _ = Check { ..good("10"), account_line: "T123456780T 4455667U 1002" }.deposit(ann)
-    _ = Check { ..good("10"), account_line: "⑆123456780⑆4455667⑈1001" }.deposit(bo)
+    _ = good("10").with_line("T123456780T 4455667U 1002").deposit(ann)
+    _ = good("10").with_line("⑆123456780⑆4455667⑈1001").deposit(bo)
 
     queue = staff.get("/staff/queue")
     for i in 0..3 {
@@ -179,7 +179,7 @@ test "a check that was accepted before is marked, whoever sent it and however it
 test "of two items for one check, the one that was accepted later is marked, though it's older" {
   with_server(() => {
     (ann, staff) = (new_member("ann"), teller())
-    mended = Check { ..unendorsed("10"), account_line: "misread 9" }.deposit(ann).text_at("id")
+    mended = unendorsed("10").with_line("misread 9").deposit(ann).text_at("id")
     move_clock(1m)
     direct = good("10").deposit(ann).text_at("id")
     move_clock(1m)

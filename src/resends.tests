@@ -67,7 +67,7 @@ test "an upload that differs in any one part isn't a resend, and changes nothing
       Check { ..check, keyed: "10.01" },
       Check { ..check, read: "10.01" },
       Check { ..check, is_endorsed: true },
-      Check { ..check, account_line: check.account_line.replace(" ", "") },
+      check.with_line(check.account_line.replace(" ", "")),
       Check { ..check, front_photo: "pixelz" },
       Check { ..check, back_photo: "pixelz" },
     ] {

@@ -3,7 +3,7 @@ import json
 import tasks
 import server/scenarios { Reply, kill, move_clock, start }
 import ./helpers {
-  Check, good, new_member, outcome, post_item, send_back, teller, unendorsed, with_key, with_server,
+  good, new_member, outcome, post_item, send_back, teller, unendorsed, with_key, with_server,
 }
 
 with scenarios
@@ -24,7 +24,7 @@ test "a check that's sent again is accepted and queued, and names the first wher
     a = good("125.40").deposit(ann)
     expect warning(a) == "null"
 
-    again = Check { ..good("125.40"), account_line: "t123456780t4455667u1001" }
+    again = good("125.40").with_line("t123456780t4455667u1001")
     for _ in 0..2 {
       move_clock(1m)
       item = again.deposit(ann)
@@ -51,8 +51,8 @@ test "another amount or another digit makes another check" {
     for check in [
       good("125.40"),
       good("125.41"),
-      Check { ..good("125.40"), account_line: "T123456780T 4455667U 1002" },
-      Check { ..good("125.40"), account_line: "T123456780T 4455667U 100" },
+      good("125.40").with_line("T123456780T 4455667U 1002"),
+      good("125.40").with_line("T123456780T 4455667U 100"),
     ] {
       item = check.deposit(ann)
       expect outcome(item) == "accepted" and warning(item) == "null"
