@@ -29,6 +29,7 @@ test "a line needs a digit from 0 to 9, and can't have a question mark" {
 }
 
 test "every reason is given at once" {
-  expect reasons_to_reject(900, capture(90, false), 500)
-    == [:missing_endorsement, :amount_mismatch, :over_daily_limit]
+  worst = Capture { ..capture(90, false), account_line: "?" }
+  expect reasons_to_reject(900, worst, 500)
+    == [:missing_endorsement, :amount_mismatch, :over_daily_limit, :unreadable_account_line]
 }

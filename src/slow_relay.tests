@@ -73,14 +73,6 @@ fn FakeRelay.mail_after(self, cause: fn()) -> Text {
   @take_letter("relay")
 }
 
-test "a decision's mail gets through a relay that takes 10 seconds over each reply" {
-  with_server(() => {
-    (ann, relay) = (new_member("ann"), FakeRelay { delay: 10s })
-    relay.take_over()
-    expect relay.mail_after(() => { _ = good("10").deposit(ann) }).contains("was accepted")
-  })
-}
-
 test "every mail gets through at its first try, if the relay takes up to 15 seconds over each reply" {
   relay = FakeRelay { delay: each(0s, 15s), offer: each(Offer.all), port: each(587, 465) }
   with_server(() => {
