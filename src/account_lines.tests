@@ -48,3 +48,16 @@ test "a line with no digit is rejected, in a correction too, and that reason com
     expect outcome(good("7").with_line("T7T").deposit(ann)) == "accepted"
   })
 }
+
+test "a line has at most 200 bytes" {
+  with_server(() => {
+    ann = new_member("ann")
+    expect outcome(good("10").with_line("1".repeat(200)).deposit(ann)) == "accepted"
+    for line in ["1".repeat(201), "1" + "é".repeat(100)] {
+      refusal = good("10").with_line(line).deposit(ann)
+      expect refusal.status() == 400 and refusal.text_at("field") == "capture"
+    }
+
+    expect ann.get("/deposits").int_at("items.size") == 1
+  })
+}

@@ -17,6 +17,29 @@ test "only staff enroll a member, and each address only once" {
   })
 }
 
+test "enrolling again replaces the limit and the code, until a password has been chosen" {
+  with_server(() => {
+    staff = teller()
+    var ids = List<Text>(), codes = List<Text>()
+    for limit in ["100", "250"] {
+      since = checkpoint()
+      enrolled = invite(staff, "bo", limit)
+      expect enrolled.status() == 201
+      ids.push(enrolled.text_at("id"))
+      codes.push(mailed_code(since, "bo"))
+      expect since.outgoing_calls("MAIL").map(letter => letter.header("subject"))
+        == ["Choose your password for mobile deposit"]
+    }
+
+    expect ids[0] == ids[1]
+    stale = use_code(codes[0], "bo password")
+    expect stale.status() == 403 and stale.text_at("error") == "bad_code"
+    expect use_code(codes[1], "bo password").status() == 204
+    expect invite(staff, "bo", "500").status() == 409
+    expect helpers.log_in("bo").get("/me").json_at("daily_limit") == "250.00"
+  })
+}
+
 test "enrolling takes an address and a limit in whole cents" {
   with_server(() => {
     staff = teller()

@@ -173,6 +173,29 @@ test "a correction needs only an amount or its line's digits in common with the 
   })
 }
 
+test "two lines with no digits, or two read amounts of 0, are something in common" {
+  with_server(() => {
+    ann = new_member("ann")
+    no_digits = good("5").with_line("????").deposit(ann).text_at("id")
+    by_line = good("900").with_line("unreadable").correct(ann, no_digits)
+    expect by_line.status() == 200 and outcome(by_line) == "rejected unreadable_account_line"
+
+    no_amount = Check { keyed: "5", read: "0", account_line: "111" }.deposit(ann).text_at("id")
+    by_amount = Check { keyed: "900", read: "0", account_line: "222" }.correct(ann, no_amount)
+    expect by_amount.status() == 200 and outcome(by_amount) == "rejected amount_mismatch"
+  })
+}
+
+test "an unread digit doesn't stand for whichever digit the correction has" {
+  with_server(() => {
+    ann = new_member("ann")
+    id = good("5").with_line("1?1").deposit(ann).text_at("id")
+    refused = good("900").with_line("111").correct(ann, id)
+    expect refused.status() == 409 and refused.text_at("error") == "different_check"
+    expect outcome(good("5").with_line("111").correct(ann, id)) == "accepted"
+  })
+}
+
 test "any other refusal comes before the one for a different check" {
   with_server(() => {
     ann = new_member("ann")

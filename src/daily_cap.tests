@@ -125,6 +125,15 @@ test "an app that waits as long as Retry-After says is let in, and one that wait
   })
 }
 
+test "Retry-After is at most a day, though holidays put the business day's end further off" {
+  with_settings(["DAILY_ITEMS=1", "HOLIDAYS=2027-03-01,2027-03-02"], () => {
+    ann = new_member("ann")
+    _ = good("10").deposit(ann)
+    second = good("20").deposit(ann)
+    expect is_capped(second) and second.header("retry-after") == "86400"
+  })
+}
+
 test "a new cap counts the day's earlier items, and a lower one stops no correction" {
   with_settings(["DAILY_ITEMS=2"], () => {
     ann = new_member("ann")

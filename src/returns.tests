@@ -225,3 +225,16 @@ test "a return needs staff, an accepted item, a known reason and a note that fit
     expect send_back(staff, id, "other", longest).text_at("returned.note") == longest
   })
 }
+
+test "a return's body is checked before its item, and one that's too large changes nothing" {
+  with_server(() => {
+    (ann, staff) = (new_member("ann"), teller())
+    for (reason, status) in [("late", 400), ("other", 400), ("unpaid", 404)] {
+      expect send_back(staff, "unknown", reason).status() == status
+    }
+
+    id = good("10").deposit(ann).text_at("id")
+    expect send_back(staff, id, "unpaid", "x".repeat(70_000)).status() == 413
+    expect staff.get("/staff/queue").text_at("items.0.id") == id
+  })
+}
