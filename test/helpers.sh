@@ -23,6 +23,11 @@ start() {
   eventually curl -sf -o /dev/null "$URL/healthz"
 }
 
+stop() {
+  kill -TERM "$server"
+  wait "$server" || fail "the server didn't stop cleanly"
+}
+
 # Takes a token, a path and more of curl's arguments. Prints the status, and saves the body in reply.
 call() {
   token=$1 path=$2
@@ -43,5 +48,14 @@ enroll_ann() {
   eventually grep -Eq 'mail: +[0-9a-z]{32}$' log
   code=$(sed -En 's/.*mail: +([0-9a-z]{32})$/\1/p' log)
   curl -sf "$URL/password" -d "code=$code" -d 'password=ann password'
+  ann=$(log_in ann)
+}
+
+# Starts on a copy of what an earlier release saved, which is in the folder that has the script's
+# own name. Puts the tokens in $staff and $ann.
+start_on_saved_data() {
+  cp -R "${0%.sh}" data
+  start
+  staff=$(log_in teller)
   ann=$(log_in ann)
 }

@@ -51,5 +51,4 @@ has "$last"
 same "$(call "$staff" "/staff/days/$day")" 200
 has '"accepted":{"count":50001,"amount":50001.00},"waiting":{"count":49999,"amount":49999.00}'
 
-kill -TERM "$server"
-wait "$server" || fail "the server didn't stop cleanly"
+stop

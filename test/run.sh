@@ -49,5 +49,4 @@ same "$(call "$staff" "/deposits/$id/images/corrected_front")" 200
 cmp reply front.jpg
 same "$(call "$staff" /staff/queue) $(grep -o '"member_id"' reply | wc -l)" '200 5'
 
-kill -TERM "$server"
-wait "$server" || fail "the server didn't stop cleanly"
+stop

@@ -1,15 +1,13 @@
 #!/bin/sh
-# Opens unwarned_data/, which was written by the last release that gave no warnings. Ann had sent one
-# good check for 40.00 twice, a second apart, as A and B.
+# Opens data from the last release that gave no warnings. Ann had sent one good check for 40.00
+# twice, a second apart, as A and B.
 set -e
 . "$(dirname "$0")/helpers.sh"
 
 a=06647b9caa7a096cbd2d4e0d312cf369
 b=06647b9cba21d82065cbb03f599d9928
 
-cp -R "$(dirname "$0")/unwarned_data" data
-start
-ann=$(log_in ann)
+start_on_saved_data
 
 printf '\377\330\377' >side.jpg
 same "$(call "$ann" /deposits -F amount=40.00 -F front=@side.jpg -F back=@side.jpg \
@@ -22,5 +20,4 @@ for id in "$a" "$b"; do
   has '"deposited_before":null'
 done
 
-kill -TERM "$server"
-wait "$server" || fail "the server didn't stop cleanly"
+stop

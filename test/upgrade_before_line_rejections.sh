@@ -1,15 +1,12 @@
 #!/bin/sh
-# Opens unread_data/, which was written by the last release that accepted unread account lines. Ann
-# had sent the upload below, and it had been accepted.
+# Opens data from the last release that accepted unread account lines. Ann had sent the upload
+# below, and it had been accepted.
 set -e
 . "$(dirname "$0")/helpers.sh"
 
 id=06647f184262e16cdf266693122c8426
 
-cp -R "$(dirname "$0")/unread_data" data
-start
-staff=$(log_in teller)
-ann=$(log_in ann)
+start_on_saved_data
 
 same "$(call "$ann" "/deposits/$id") $(field status)" '200 accepted'
 same "$(call "$staff" /staff/queue) $(field id)" "200 $id"
@@ -22,5 +19,4 @@ same "$(field id) $(field status)" "$id accepted"
 same "$(call "$staff" "/staff/queue/$id" -X DELETE)" 204
 same "$(call "$staff" "/staff/deposits/$id/return" -d '{"reason":"unpaid"}')" 200
 
-kill -TERM "$server"
-wait "$server" || fail "the server didn't stop cleanly"
+stop

@@ -1,16 +1,13 @@
 #!/bin/sh
-# Opens earlier_data/, which was written by the last release that didn't record postings. Ann had sent
-# one good check for 40.00 twice, as A and B, and A had been taken off the queue.
+# Opens data from the last release that didn't record postings. Ann had sent one good check for
+# 40.00 twice, as A and B, and A had been taken off the queue.
 set -e
 . "$(dirname "$0")/helpers.sh"
 
 a=06647aeeab7e218d15770ef1caf63b42
 b=06647aeeabc8587bc2bcbf24e1dc1997
 
-cp -R "$(dirname "$0")/earlier_data" data
-start
-staff=$(log_in teller)
-ann=$(log_in ann)
+start_on_saved_data
 
 for token in "$staff" "$ann"; do
   same "$(call "$token" "/deposits/$a") $(field status)" '200 accepted'
@@ -34,5 +31,4 @@ same "$(call "$staff" "/staff/queue/$b" -X DELETE)" 204
 same "$(call "$staff" /staff/days/2027-01-07)" 200
 has '"returned_after_posting":{"count":1,"amount":40.00}'
 
-kill -TERM "$server"
-wait "$server" || fail "the server didn't stop cleanly"
+stop
