@@ -65,6 +65,44 @@ test "an accepted correction's mail has its own amount, time and business day" {
   })
 }
 
+test "each kind of mail has its opening, its own paragraphs and then its reference" {
+  with_server(() => {
+    ann = new_member("ann")
+    var since = checkpoint()
+    id = unendorsed("10").deposit(ann).text_at("id")
+    expect paragraphs(only_mail(since)) == [
+      "Your deposit of $10.00 was rejected on Mon Mar 1, 2027 at 09:00 UTC.",
+      "We found no endorsement. Sign the back of the check, and photograph it again.",
+      "You can correct it once, in the app, before Thu Mar 4, 2027 at 09:00 UTC.",
+      "Reference: {id}",
+    ]
+
+    move_clock(1h)
+    since = checkpoint()
+    _ = good("11").correct(ann, id)
+    expect paragraphs(only_mail(since)) == [
+      "Your corrected deposit of $11.00 was accepted on Mon Mar 1, 2027 at 10:00 UTC.",
+      "It's queued for posting, and counts toward the business day 2027-03-01.",
+      "Reference: {id}",
+    ]
+
+    move_clock(1h)
+    since = checkpoint()
+    _ = send_back(teller(), id, "unpaid", "Sorry.")
+    expect paragraphs(only_mail(since)) == [
+      "Your deposit of $11.00 was returned on Mon Mar 1, 2027 at 11:01 UTC.",
+      "The bank that this check is drawn on didn't pay it.",
+      "Our note: Sorry.",
+      "Please contact us about this check.",
+      "Reference: {id}",
+    ]
+  })
+}
+
+fn paragraphs(letter: Reply) -> List<Str> {
+  letter.body.lines().filter(line => not line.is_blank())
+}
+
 const warning_words: Str = "looks like a check that was already deposited"
 
 test "the mail for a check that was deposited before has its earlier time and reference" {

@@ -1,0 +1,2 @@
+
+3758182160 17591 15 3 6718
