@@ -5,7 +5,7 @@ import smtp
 import zone { Zone }
 import server/jobs
 import server/mail
-import ./item { EarlierItem, Item, ReturnReason }
+import ./item { Attempt, EarlierItem, Item, ReturnReason }
 import ./mailer { Letter }
 import ./policy
 import ./state { Notice, database }
@@ -21,13 +21,7 @@ fn send(relay: mail.Relay, sender: smtp.Address, job: jobs.Job<Notice>) {
 
   item = database.state().item_for(job)
   member = database.members().get(item.member_id) else panic("no member is ever removed")
-  local = policy.current().calendar.zone
-  letter = if job.value.is_return {
-    write_return_letter(job.value, item, local)
-  } else {
-    write_letter(job.value, item, local)
-  }
-
+  letter = write_letter(job.value, item, policy.current().calendar.zone)
   verdict = mailer.try_send(relay, sender, member, job.idempotency_key, letter)
 
   // A relay refuses mail for a full mailbox, or over its own sending limit, in the same way as for
@@ -40,33 +34,46 @@ fn send(relay: mail.Relay, sender: smtp.Address, job: jobs.Job<Notice>) {
 
 const wait_after_refusal = 10m  // The queue would cut a longer wait down to this.
 
-// A letter is about one decision, even if the item has been corrected or returned since. It leaves
-// out the account line, since mail isn't private.
+// What a letter has to tell. `subject` says what happened, and `at` when.
+data News { subject: Text, at: Moment, details: List<Text> }
+
+// A letter is about one decision or return, whatever has become of the item since. It leaves out
+// the account line, since mail isn't private.
 fn write_letter(notice: Notice, item: Item, local: Zone) -> Letter {
-  (noun, attempt) = if notice.is_correction {
-    ("corrected deposit", item.correction else panic("a correction is saved with its notice"))
-  } else {
-    ("deposit", item.original)
+  News { subject, at, details } = match notice.kind {
+    :deposit => {
+      deadline = local.format(time_format, item.window_ends())
+      if_rejected = "You can correct it once, in the app, before {deadline}."
+      news_of_decision("deposit", item.original, if_rejected, local)
+    }
+    :correction => {
+      correction = item.correction else panic("a correction is saved with its notice")
+      if_rejected = "It can't be corrected again. Please contact us about this check."
+      news_of_decision("corrected deposit", correction, if_rejected, local)
+    }
+    :return_to_member => news_of_return(item)
   }
 
-  verdict = if attempt.is_accepted() { "accepted" } else { "rejected" }
-  subject = "Your {noun} of ${attempt.upload.keyed.text().with_commas()} was {verdict}"
-  var paragraphs: List<Text> = ["{subject} on {local.format(time_format, attempt.decided_at)}."]
-  for reason in attempt.reasons { paragraphs.push(reason.advice()) }
+  opening = "{subject} on {local.format(time_format, at)}."
+  text = "{opening}\n\n{details.join("\n\n")}\n\nReference: {notice.item_id}"
+  Letter { subject, text }
+}
 
-  paragraphs.push(
+fn news_of_decision(noun: Str, attempt: Attempt, if_rejected: Str, local: Zone) -> News {
+  var details = List<Text>()
+  for reason in attempt.reasons { details.push(reason.advice()) }
+
+  details.push(
     if attempt.is_accepted() {
       "It's queued for posting, and counts toward the business day {attempt.business_day}."
-    } else if notice.is_correction {
-      "It can't be corrected again. Please contact us about this check."
     } else {
-      "You can correct it once, in the app, before {local.format(time_format, item.window_ends())}."
+      if_rejected
     }
   )
 
-  if attempt.deposited_before is some(earlier) { paragraphs.push(warning(earlier, local)) }
-  paragraphs.push("Reference: {notice.item_id}")
-  Letter { subject, text: paragraphs.join("\n\n") }
+  if attempt.deposited_before is some(earlier) { details.push(warning(earlier, local)) }
+  verdict = if attempt.is_accepted() { "accepted" } else { "rejected" }
+  News { subject: subject_of(noun, attempt, verdict), at: attempt.decided_at, details }
 }
 
 fn warning(earlier: EarlierItem, local: Zone) -> Text {
@@ -75,18 +82,12 @@ fn warning(earlier: EarlierItem, local: Zone) -> Text {
     + "Please contact us if this was a mistake."
 }
 
-fn write_return_letter(notice: Notice, item: Item, local: Zone) -> Letter {
+fn news_of_return(item: Item) -> News {
   returned = item.returned else panic("a return is saved with its notice")
-  subject = "Your deposit of ${item.latest().upload.keyed.text().with_commas()} was returned"
-  var paragraphs: List<Text> = [
-    "{subject} on {local.format(time_format, returned.stamp.at)}.",
-    in_plain_words(returned.reason),
-  ]
-
-  if returned.note is some(note) and not note.is_blank() { paragraphs.push("Our note: {note}") }
-  paragraphs.push(next_step(returned.reason))
-  paragraphs.push("Reference: {notice.item_id}")
-  Letter { subject, text: paragraphs.join("\n\n") }
+  var details: List<Text> = [in_plain_words(returned.reason)]
+  if returned.note is some(note) and not note.is_blank() { details.push("Our note: {note}") }
+  details.push(next_step(returned.reason))
+  News { subject: subject_of("deposit", item.latest(), "returned"), at: returned.stamp.at, details }
 }
 
 table in_plain_words(reason: ReturnReason) -> Str {
@@ -101,6 +102,10 @@ table next_step(reason: ReturnReason) -> Str {
   :unreadable_image               => "Please take clearer photographs, and send the check as a new deposit."
   :not_endorsed                   => "Please sign the back, and send the check as a new deposit."
   :duplicate or :unpaid or :other => "Please contact us about this check."
+}
+
+fn subject_of(noun: Str, attempt: Attempt, outcome: Str) -> Text {
+  "Your {noun} of ${attempt.upload.keyed.text().with_commas()} was {outcome}"
 }
 
 const time_format: Str = "%a %b %-d, %Y at %H:%M %Z"

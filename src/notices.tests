@@ -250,8 +250,17 @@ test "mails that are held up until after a return say what they would have said"
   })
 }
 
-test "a notice that an earlier release saved is about a decision" {
-  expect not json.decode<Notice>(`{"item_id":"a","is_correction":true}`).is_return
+test "a notice that an earlier release saved has the kind that its flags meant" {
+  (flags, kind) = each<(Str, state.NoticeKind)>(
+    (`"is_correction":false`, :deposit),
+    (`"is_correction":true`, :correction),
+    (`"is_correction":false,"is_return":false`, :deposit),
+    (`"is_correction":true,"is_return":false`, :correction),
+    (`"is_correction":false,"is_return":true`, :return_to_member),
+    (`"is_correction":true,"is_return":true`, :return_to_member),
+  )
+
+  expect json.decode_saved<Notice>("\{\"item_id\":\"a\",{flags}}") == Notice { item_id: "a", kind }
 }
 
 test "a resend or a refusal isn't a decision, so it isn't mailed" {

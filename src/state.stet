@@ -85,9 +85,30 @@ pub type State {
 
 pub State is store.Tables
 
-// A decision or a return that has yet to be mailed. `is_correction` says which upload it's about.
-pub data Notice { item_id: Text, is_correction: Bool, is_return: Bool = false }
-pub Notice is Json { is_saved = true }
+pub type NoticeKind = deposit | correction | return_to_member
+
+// A decision or a return that has yet to be mailed.
+pub data Notice { item_id: Text, kind: NoticeKind }
+
+pub Notice is Json {
+  is_saved = true
+  version = 2
+  fn upgrade(take old: NoticeV1) -> Notice { Notice { item_id: old.item_id, kind: old.kind() } }
+}
+
+// A notice as earlier releases saved it. The return of a corrected item has both flags.
+data NoticeV1 { item_id: Text, is_correction: Bool, is_return: Bool = false }
+pub NoticeV1 is Json
+
+fn NoticeV1.kind(self) -> NoticeKind {
+  if @is_return { :return_to_member } else if @is_correction { :correction } else { :deposit }
+}
+
+// The last thing to happen to an item that its member is mailed about.
+fn last_event(item: Item) -> NoticeKind {
+  if item.returned is not none { return :return_to_member }
+  if item.correction is not none { :correction } else { :deposit }
+}
 
 // This is private, so that no route can add a notice or withdraw one.
 data Notices {}
@@ -114,13 +135,7 @@ pub State is saved_state.Stored {
   fn add_to_change(before: State, edit after: State, edit tx: Tx) {
     _ = after.items.all_changes(before.items, (id, was, now) => {
       if needs_mail(was, now) and now is some(item) {
-        notice = Notice {
-          item_id: id,
-          is_correction: item.correction is not none,
-          is_return: item.returned is not none,
-        }
-
-        Notices {}.add(edit tx, item.member_id, notice)
+        Notices {}.add(edit tx, item.member_id, Notice { item_id: id, kind: last_event(item) })
       }
 
       true
