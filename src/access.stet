@@ -1,15 +1,16 @@
 // Who may see what. Members see their own account and items, and staff see everyone's.
 part of state
 
-// How much of their daily limit a member has used on one business day.
-pub data Usage { daily_limit: Amount, business_day: Date, accepted: Amount }
+// How much of their daily limit a member has used on one business day. An item that was returned
+// before posting uses none.
+pub data Usage { daily_limit: Amount, business_day: Date, used: Amount }
 
 pub fn State.own_usage(self, caller: SignedIn<Text>, business_day: Date) -> Usage? {
   claim (result is none) == not @accounts.has(caller.id)
   claim if result is some(usage) {
     usage.daily_limit == @accounts.row(caller.id)?.daily_limit
       and usage.business_day == business_day
-      and usage.accepted == (@day_totals.row((caller.id, business_day)) else 0)
+      and usage.used == (@day_totals.row((caller.id, business_day)) else 0)
   }
 
   @usage(caller.id, business_day)
@@ -26,7 +27,7 @@ pub fn State.usage_for_staff(
 
 fn State.usage(self, member_id: Str, business_day: Date) -> Usage? {
   Account { daily_limit } = try @accounts.get(member_id)
-  Usage { daily_limit, business_day, accepted: @accepted_on(member_id, business_day) }
+  Usage { daily_limit, business_day, used: @used_on(member_id, business_day) }
 }
 
 // Another member's item gets 404, as if it didn't exist.

@@ -57,14 +57,8 @@ data MemberView {
 MemberView is Json
 
 fn MemberView.new(member: Member, usage: Usage) -> MemberView {
-  Usage { daily_limit, business_day, accepted } = usage
-  MemberView {
-    id: member.id,
-    email: member.name,
-    daily_limit,
-    business_day,
-    accepted_today: accepted,
-  }
+  Usage { daily_limit, business_day, used } = usage
+  MemberView { id: member.id, email: member.name, daily_limit, business_day, accepted_today: used }
 }
 
 // Staff aren't enrolled, so they get 404.

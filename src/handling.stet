@@ -64,7 +64,7 @@ pub fn State.return_item(edit self, tx: Tx, id: Str, reason: ReturnReason, note:
     some(:posted) => {}
     some(:waiting) => {
       Attempt { upload, business_day, .. } = item.latest()
-      total = @accepted_on(item.member_id, business_day) - upload.keyed
+      total = @used_on(item.member_id, business_day) - upload.keyed
       @day_totals.put((item.member_id, business_day), total)
     }
   }

@@ -178,7 +178,7 @@ fn State.decide(self, tx: Tx, upload: Upload, business_day: Date) -> Attempt {
 
   account = @accounts.get(tx.user_id)
     else fail error.forbidden("Only an enrolled member can deposit.", code: "not_enrolled")
-  left_today = account.daily_limit - @accepted_on(tx.user_id, business_day)
+  left_today = account.daily_limit - @used_on(tx.user_id, business_day)
   reasons = decision.reasons_to_reject(upload.keyed, upload.capture, left_today)
   deposited_before = if reasons.is_empty() { @earlier_item(tx.user_id, upload) } else { none }
   Attempt { upload, decided_at: tx.now, business_day, reasons, deposited_before }
@@ -198,7 +198,7 @@ fn State.earlier_item(self, member_id: Text, upload: Upload) -> EarlierItem? {
     }
   }
 
-  (digits, cents) = upload.check_identity()
+  CheckIdentity { digits, cents } = upload.check_identity()
   same_check = @items.all_by(it => it.unreturned_check).under((member_id, digits, cents))
   ids = same_check.limit(1).keys()
   prove every other: Text {
@@ -228,7 +228,7 @@ spec fn State.time_deposited(self, id: Str, member_id: Str, upload: Upload) -> M
 }
 
 // When the item was accepted, if it's this member's, is for this check and hasn't been returned.
-spec fn time_deposited(item: Item, member_id: Str, check: (Text, Int)) -> Moment? {
+spec fn time_deposited(item: Item, member_id: Str, check: CheckIdentity) -> Moment? {
   counts = item.member_id == member_id
     and item.is_accepted()
     and item.returned is none
@@ -245,7 +245,7 @@ spec fn State.has_room(self, member_id: Str, upload: Upload, business_day: Date)
 fn State.follow_decision(edit self, id: Str, item: Item) {
   attempt = item.latest()
   if attempt.is_accepted() {
-    total = @accepted_on(item.member_id, attempt.business_day) + attempt.upload.keyed
+    total = @used_on(item.member_id, attempt.business_day) + attempt.upload.keyed
     @day_totals.put((item.member_id, attempt.business_day), total)
     @queue.put(id, attempt.decided_at)
 
@@ -254,7 +254,8 @@ fn State.follow_decision(edit self, id: Str, item: Item) {
   }
 }
 
-fn State.accepted_on(self, member_id: Str, business_day: Date) -> Amount {
+// How much of a day's limit a member has used, which leaves out what was returned before posting.
+fn State.used_on(self, member_id: Str, business_day: Date) -> Amount {
   @day_totals.get((member_id, business_day)) else 0
 }
 

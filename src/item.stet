@@ -33,14 +33,18 @@ pub fn Upload.fingerprint(self) -> Fingerprint {
   }
 }
 
-// Two uploads of one check have the same digits in their account line, and the same cents.
-pub fn Upload.check_identity(self) -> (Text, Int) {
+// Two uploads are of the same check if they have the same digits in their account lines, and the
+// same read amount.
+pub data CheckIdentity { digits: Text, cents: Int }
+pub CheckIdentity is Ordered
+
+pub fn Upload.check_identity(self) -> CheckIdentity {
   var digits = ""
   for char in @capture.account_line.chars {
     if char.is_digit() { digits.push_char(char) }
   }
 
-  (digits, @capture.read_amount.units)
+  CheckIdentity { digits, cents: @capture.read_amount.units }
 }
 
 // A correction may mend a misread line or a wrong amount, so it needn't match its original. But
@@ -48,7 +52,7 @@ pub fn Upload.check_identity(self) -> (Text, Int) {
 pub fn Upload.has_anything_in_common(self, other: Upload) -> Bool {
   // The code and the rules both call this, so only this claim would notice a slip in it.
   claim result
-    == (@check_identity().0 == other.check_identity().0
+    == (@check_identity().digits == other.check_identity().digits
       or @keyed == other.keyed
       or @keyed == other.capture.read_amount
       or @capture.read_amount == other.keyed
@@ -57,7 +61,7 @@ pub fn Upload.has_anything_in_common(self, other: Upload) -> Bool {
   amounts: [Amount; 2] = [@keyed, @capture.read_amount]
   amounts.has(other.keyed)
     or amounts.has(other.capture.read_amount)
-    or @check_identity().0 == other.check_identity().0
+    or @check_identity().digits == other.check_identity().digits
 }
 
 // Another item of the same member and the same check.

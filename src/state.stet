@@ -13,8 +13,8 @@ import server/saved_state { Tx }
 import server/store
 import ./decision
 import ./item {
-  Attempt, EarlierItem, Fingerprint, Item, Note, Posting, Refusal, Return, ReturnReason, Stamp,
-  Standing, Upload,
+  Attempt, CheckIdentity, EarlierItem, Fingerprint, Item, Note, Posting, Refusal, Return,
+  ReturnReason, Stamp, Standing, Upload,
 }
 import ./money { Amount, Usd }
 import ./paging { WantedPage }
@@ -27,14 +27,14 @@ pub data Account { daily_limit: Amount }
 
 pub data ItemIndexes {
   member: store.Index<Text>,
-  made_on: store.Index<(Text, Date)>,                // by member id and first business day
-  upload_key: store.Index<(Text, Text)>,             // by member id and key
-  accepted_check: store.Index<(Text, Int, Moment)>,  // by `check_identity` and time of acceptance
-  standing: store.Index<(Int, Date)>,                // by `Standing` and business day
-  posted_check: store.Index<(Text, Int)>,            // by `check_identity`, while it stands posted
+  made_on: store.Index<(Text, Date)>,                    // by member id and first business day
+  upload_key: store.Index<(Text, Text)>,                 // by member id and key
+  accepted_check: store.Index<(CheckIdentity, Moment)>,  // by check and time of acceptance
+  standing: store.Index<(Int, Date)>,                    // by `Standing` and business day
+  posted_check: store.Index<CheckIdentity>,              // by check, while it stands posted
 
-  // By member id, `check_identity` and time of acceptance, while it's waiting or posted. The item's
-  // id comes last, so that a proof knows the order of a tie.
+  // By member id, the check's digits and cents, time of acceptance and item id, while it's waiting
+  // or posted. A proof knows the order of a tie by the id, and can't order a CheckIdentity.
   unreturned_check: store.Index<(Text, Text, Int, Moment, Text)>,
 }
 
@@ -42,9 +42,11 @@ pub ItemIndexes is store.Indexes<Text, Item> {
   fn add_keys(edit self, id: Text, item: Item) {
     // `State.earlier_item` is proved from this.
     claim every key: (Text, Text, Int, Moment, Text) {
+      (member_id, digits, cents, accepted_at, item_id) = key
+      check = CheckIdentity { digits, cents }
       @unreturned_check.has(key)
         == ((old @unreturned_check).has(key)
-          or (key.4 == id and time_deposited(item, key.0, (key.1, key.2)) == key.3))
+          or (item_id == id and time_deposited(item, member_id, check) == accepted_at))
     }
 
     @member.add(item.member_id)
@@ -54,11 +56,13 @@ pub ItemIndexes is store.Indexes<Text, Item> {
 
     if item.standing() is some(standing) {
       @standing.add((Int(standing), item.latest().business_day))
-      (digits, cents) = item.latest().upload.check_identity()
-      @accepted_check.add((digits, cents, item.latest().decided_at))
-      if standing == :posted { @posted_check.add((digits, cents)) }
+      check = item.latest().upload.check_identity()
+      @accepted_check.add((check, item.latest().decided_at))
+      if standing == :posted { @posted_check.add(check) }
       if standing is :waiting | :posted {
-        @unreturned_check.add((item.member_id, digits, cents, item.latest().decided_at, id))
+        @unreturned_check.add(
+          (item.member_id, check.digits, check.cents, item.latest().decided_at, id)
+        )
       }
     }
   }
@@ -192,7 +196,7 @@ pub State is saved_state.Stored {
     proved require kept_corrected_once
 
     corrects_own_check = items.all_changes(before.items, (_, was, now) => {
-      keeps_decisions(was, now) or (now is some(item) and is_one_check(item))
+      keeps_decisions(was, now) or (now is some(item) and uploads_have_something_in_common(item))
     })
 
     kept_corrects_own_check =
@@ -377,7 +381,7 @@ fn needs_mail(was: Item?, now: Item?) -> Bool {
   not keeps_decisions(was, now) or was?.returned != now?.returned
 }
 
-fn is_one_check(item: Item) -> Bool {
+fn uploads_have_something_in_common(item: Item) -> Bool {
   correction = item.correction else return true
   correction.upload.has_anything_in_common(item.original.upload)
 }
