@@ -79,8 +79,7 @@ fn State.items_of(self, member_id: Text, wanted: WantedPage) -> store.Page<(Text
   rows.page<(Text, Item)>(wanted.from, wanted.limit, (id, item) => (id, item))
 }
 
-// `possible_duplicate_of` is the first accepted item for what looks like the same check, unless
-// that's this one. It may be another member's, so only staff see it.
+// `possible_duplicate_of` may be another member's item, so only staff see it.
 pub data QueuedItem { id: Text, item: Item, possible_duplicate_of: Text? }
 
 // The items that wait to be posted, in the order that they were accepted.
@@ -94,24 +93,10 @@ pub fn State.queued_items(self, _staff: Staff<Text>, wanted: WantedPage) -> stor
   var items = List<QueuedItem>()
   for id in ids.items {
     item = @items.get(id) else panic("no item is ever removed")
-    first_id = @first_for_check(item.latest().upload)
-    items.push(QueuedItem {
-      id,
-      item,
-      possible_duplicate_of: if first_id == id { none } else { first_id },
-    })
+    items.push(QueuedItem { id, item, possible_duplicate_of: @possible_duplicate_of(id, item) })
   }
 
   store.Page { items, next: ids.next }
-}
-
-// Items that are older than the table `duplicates` aren't in it, so among those this goes by time.
-fn State.first_for_check(self, accepted: Upload) -> Text {
-  for row in @items.all_by(it => it.accepted_check).under(accepted.check_identity()) {
-    if not @duplicates.has(row.key()) { return row.key() }
-  }
-
-  panic("the first item for a check isn't a duplicate")
 }
 
 // Only the queue can make a job, and package.stet keeps this from every module but notices.stet.

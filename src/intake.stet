@@ -248,9 +248,7 @@ fn State.follow_decision(edit self, id: Str, item: Item) {
     total = @used_on(item.member_id, attempt.business_day) + attempt.upload.keyed
     @day_totals.put((item.member_id, attempt.business_day), total)
     @queue.put(id, attempt.decided_at)
-
-    same_check = @items.all_by(it => it.accepted_check).under(attempt.upload.check_identity())
-    if same_check.limit(2).count() > 1 { @duplicates.insert(id, ()) }
+    @mark_if_duplicate(id, attempt.upload)
   }
 }
 

@@ -1,7 +1,7 @@
 // The stored data, and the rules that every change to it has to follow. The tables are private:
 // intake.stet and handling.stet change them, access.stet says who may see what, and balance.stet
 // adds up a day.
-part access, balance, handling, intake
+part access, balance, duplicate_marks, handling, intake
 
 import error
 import json { Json }
