@@ -66,18 +66,26 @@ pub fn State.correct(edit self, tx: Tx, id: Str, upload: Upload, business_day: D
 
   var item = error.found(@items.get(id))
   if item.member_id != tx.user_id { fail error.not_found() }
-  if item.correction_refusal(tx.now) is some(refusal) { fail refused(refusal) }
-  if not upload.has_anything_in_common(item.original.upload) {
-    fail error.conflict(
-      "This looks like a different check from the one that was rejected. Send it as a new deposit.",
-      code: "different_check",
-    )
-  }
+  if item.refusal_of(upload, tx.now) is some(refusal) { fail refused(refusal) }
 
   item.correction = @decide(tx, upload, business_day)
   @items.put(id, item)
   @follow_decision(id, item)
   item
+}
+
+fn refused(refusal: Refusal) -> error.Error {
+  match refusal {
+    :not_rejected => error.conflict("This item was accepted as it was.", code: "not_rejected")
+    :already_corrected =>
+      error.conflict("This item has had its one correction.", code: "already_corrected")
+    :window_closed =>
+      error.conflict("The time to correct this item is over.", code: "window_closed")
+    :different_check => error.conflict(
+      "This looks like a different check from the one that was rejected. Send it as a new deposit.",
+      code: "different_check",
+    )
+  }
 }
 
 // If the member has sent this upload before, returns the item that it went to, with its id.
@@ -139,16 +147,6 @@ spec fn is_same_form(a: Fingerprint, b: Upload) -> Bool {
   b == Upload { keyed: a.keyed, capture: a.capture, key: a.key, front: b.front, back: b.back }
     and a.front_sha256 == b.front.file.sha256
     and a.back_sha256 == b.back.file.sha256
-}
-
-fn refused(refusal: Refusal) -> error.Error {
-  match refusal {
-    :not_rejected => error.conflict("This item was accepted as it was.", code: "not_rejected")
-    :already_corrected =>
-      error.conflict("This item has had its one correction.", code: "already_corrected")
-    :window_closed =>
-      error.conflict("The time to correct this item is over.", code: "window_closed")
-  }
 }
 
 fn State.decide(self, tx: Tx, upload: Upload, business_day: Date) -> Attempt {

@@ -160,14 +160,22 @@ pub fn Item.counted_amount(self) -> Amount {
 // The first moment at which a correction is late.
 pub fn Item.window_ends(self) -> Moment { @original.decided_at + @correction_window }
 
-pub type Refusal = not_rejected | already_corrected | window_closed
+pub type Refusal = not_rejected | already_corrected | window_closed | different_check
 
-// Returns none if the item may be corrected now.
+// Returns none if this upload may correct the item now.
+pub fn Item.refusal_of(self, correction: Upload, now: Moment) -> Refusal? {
+  if @correction_refusal(now) is some(refusal) { return refusal }
+  if not correction.has_anything_in_common(@original.upload) { return :different_check }
+  none
+}
+
+// Why the item can't be corrected now by any upload, or none if it can be.
 pub fn Item.correction_refusal(self, now: Moment) -> Refusal? {
   claim (result is none)
     == (@original.reasons.size > 0
       and @correction is none
       and now < @original.decided_at + @correction_window)
+  claim result != :different_check
 
   if @original.is_accepted() { return :not_rejected }
   if @correction is not none { return :already_corrected }
