@@ -11,7 +11,7 @@ import ./item_view { ItemView }
 import ./paging { WantedPage }
 import ./policy
 import ./state { State, database }
-import ./upload_form
+import ./upload_form { UploadForm }
 
 pub fn add_routes(edit router: http.Router<Text>) {
   router.read("GET /deposits", list)
@@ -112,9 +112,8 @@ fn correct(
   })
 }
 
-// Stores the form's images, and then runs `save` as one change, unless the upload is a resend. The
-// images are deleted again unless it puts them in an item. `corrected_id` is none for a new
-// deposit.
+// An upload is new, and `save` decides on it, unless its member has used its key. Then it's a
+// resend, or else it's refused. `corrected_id` is none for a new deposit.
 fn receive(
   caller: SignedIn<Text>,
   headers: UploadHeaders,
@@ -122,34 +121,30 @@ fn receive(
   corrected_id: Str?,
   save: saved_state.EditWith<State, Upload, ItemView>,
 ) -> ItemView {
-  upload_form.UploadForm { keyed, capture, front, back } = upload_form.read(form)
-  key = headers.idempotency_key
-  attachments.create_many(
-    caller,
-    caller.id,
-    database.upload_folder(),
-    [front.bytes, back.bytes],
-    database,
-    (state, tx, files) => {
-      upload = Upload {
-        keyed,
-        capture,
-        front: Image { file: files[0], format: front.format },
-        back: Image { file: files[1], format: back.format },
-        key,
-      }
+  (sent, key) = (upload_form.read(form), headers.idempotency_key)
+  if save_if_new(caller, sent, key, save) is some(view) { return view }
 
-      match state.find_repeat(tx.user_id, upload.fingerprint(), corrected_id) {
-        some((id, item)) => ItemView(id, item, tx.now)
-        none => save(edit state, edit tx, upload)
-      }
-    },
-  ) catch e {
-    if e.status < 500 { fail e }
+  (id, item) = database.state().find_resent(caller.id, Fingerprint(sent, key), corrected_id)
+  ItemView(id, item, Clock.now())
+}
 
-    // A resend needs nothing stored, so a full or failing disk is no reason to refuse it.
-    sent = Fingerprint { keyed, capture, front_sha256: front.hash(), back_sha256: back.hash(), key }
-    (id, item) = database.state().find_repeat(caller.id, sent, corrected_id) else fail e
-    ItemView(id, item, Clock.now())
+// Stores the images, and then runs `save` as one change. The images are deleted again unless it
+// puts them in an item. Returns none, and saves nothing, if the key has been used.
+fn save_if_new(
+  caller: SignedIn<Text>,
+  sent: UploadForm,
+  key: UploadKey?,
+  save: saved_state.EditWith<State, Upload, ItemView>,
+) -> ItemView? {
+  if database.state().has_used_key(caller.id, key) { return none }
+
+  // Another upload may take the key meanwhile, so look again once the images are stored or refused.
+  (folder, images) = (database.upload_folder(), [sent.front.bytes, sent.back.bytes])
+  attachments.create_many(caller, caller.id, folder, images, database, (state, tx, files) => {
+    if state.has_used_key(tx.user_id, key) { return none }
+    some(save(edit state, edit tx, Upload(sent, key, files[0], files[1])))
+  }) catch e {
+    if e.status < 500 or not database.state().has_used_key(caller.id, key) { fail e }
+    none
   }
 }

@@ -88,67 +88,6 @@ fn refused(refusal: Refusal) -> error.Error {
   }
 }
 
-// If the member has sent this upload before, returns the item that it went to, with its id.
-// `corrected_id` is the item that it's meant to correct, or none for a new deposit.
-pub fn State.find_repeat(
-  self,
-  member_id: Text,
-  upload: Fingerprint,
-  corrected_id: Str?,
-) -> (Text, Item)? {
-  // An upload is new just when none of the member's earlier ones has its key.
-  claim (succeeds and result is none)
-    == not (upload.key is some(key) and any id: Text {
-      @items.row(id) is some(item) and item.member_id == member_id and has_key(item, key)
-    })
-
-  // No other upload passes for a resend, or the member would think that it had been deposited.
-  claim if succeeds and result is some((id, item)) {
-    item == @items.row(id)
-      and item.member_id == member_id
-      and was_sent_to(id, item, upload, corrected_id)
-  }
-
-  // And a resend is never refused.
-  claim every id: Text {
-    if upload.key is not none
-        and @items.row(id) is some(item)
-        and item.member_id == member_id
-        and was_sent_to(id, item, upload, corrected_id) {
-      succeeds
-    }
-  }
-
-  (id, item) = try @items.find(it => it.upload_key, (member_id, try upload.key))
-  is_repeat = match corrected_id {
-    none => upload == item.original.upload.fingerprint()
-    some(wanted) =>
-      id == wanted and item.correction is some(earlier) and upload == earlier.upload.fingerprint()
-  }
-
-  if not is_repeat {
-    fail error.conflict("That idempotency key was used for another upload.", code: "key_reused")
-  }
-
-  (id, item)
-}
-
-spec fn has_key(item: Item, key: Str) -> Bool {
-  item.original.upload.key == key or item.correction?.upload.key == key
-}
-
-spec fn was_sent_to(id: Str, item: Item, upload: Fingerprint, corrected_id: Str?) -> Bool {
-  if corrected_id is none { return is_same_form(upload, item.original.upload) }
-  corrected_id == id and item.correction is some(earlier) and is_same_form(upload, earlier.upload)
-}
-
-// This lists what may differ, so a field that's added to an Upload has to be compared too.
-spec fn is_same_form(a: Fingerprint, b: Upload) -> Bool {
-  b == Upload { keyed: a.keyed, capture: a.capture, key: a.key, front: b.front, back: b.back }
-    and a.front_sha256 == b.front.file.sha256
-    and a.back_sha256 == b.back.file.sha256
-}
-
 fn State.decide(self, tx: Tx, upload: Upload, business_day: Date) -> Attempt {
   // The rules would all hold if every upload were rejected, so this says exactly when one isn't.
   claim succeeds == @accounts.has(tx.user_id)

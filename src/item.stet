@@ -3,7 +3,7 @@ import time { Date }
 import server/attachments
 import ./decision { Capture, KeyedAmount, Reason }
 import ./money { Amount }
-import ./upload_form { ImageFormat }
+import ./upload_form { ImageFormat, UploadForm }
 
 pub data Image { file: attachments.File, format: ImageFormat }
 
@@ -12,14 +12,35 @@ pub type UploadKey = Text where 1 <= it.size <= 255, "must have 1 to 255 bytes"
 
 pub data Upload { keyed: KeyedAmount, capture: Capture, front: Image, back: Image, key: UploadKey? }
 
+// `front` and `back` are the form's images, once they've been stored.
+pub fn Upload.new(
+  form: UploadForm,
+  key: UploadKey?,
+  front: attachments.File,
+  back: attachments.File,
+) -> Upload {
+  Upload {
+    keyed: form.keyed,
+    capture: form.capture,
+    front: Image { file: front, format: form.front.format },
+    back: Image { file: back, format: form.back.format },
+    key,
+  }
+}
+
 // What a resend has in common with its upload. It has the images' hashes in place of their files,
-// so it can be made when they can't be stored.
+// so a resend's images needn't be stored.
 pub data Fingerprint {
   keyed: KeyedAmount,
   capture: Capture,
   front_sha256: Text,
   back_sha256: Text,
   key: UploadKey?,
+}
+
+pub fn Fingerprint.new(form: UploadForm, key: UploadKey?) -> Fingerprint {
+  UploadForm { keyed, capture, front, back } = form
+  Fingerprint { keyed, capture, front_sha256: front.hash(), back_sha256: back.hash(), key }
 }
 
 pub fn Upload.fingerprint(self) -> Fingerprint {

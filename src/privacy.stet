@@ -9,7 +9,7 @@ import error
 import time { Date }
 import server/http { MaybeStaff, SignedIn }
 import server/saved_state { Tx }
-import ./item { Fingerprint, Upload }
+import ./item { Fingerprint, Upload, UploadKey }
 import ./state { State }
 
 type Outcome<T> = answered(T) | refused(error.Error)
@@ -75,17 +75,25 @@ pub fn correcting_tells_nothing(
   proof_only(identical(in_a, in_b) and a.agrees_on_rows_of(tx.user_id, b))
 }
 
+pub fn using_a_key_tells_nothing(a: State, b: State, member_id: Text, key: UploadKey?) -> Bool
+    fails nothing {
+  proved require a.agrees_on_rows_of(member_id, b)
+  claim result
+
+  a.has_used_key(member_id, key) == b.has_used_key(member_id, key)
+}
+
 pub fn resending_tells_nothing(
   a: State,
   b: State,
   member_id: Text,
-  upload: Fingerprint,
+  sent: Fingerprint,
   corrected_id: Str?,
 ) -> ProofOnly<Bool> fails nothing {
   proved require a.agrees_on_rows_of(member_id, b)
   claim result
 
-  in_a = outcome(() => a.find_repeat(member_id, upload, corrected_id))
-  in_b = outcome(() => b.find_repeat(member_id, upload, corrected_id))
+  in_a = outcome(() => a.find_resent(member_id, sent, corrected_id))
+  in_b = outcome(() => b.find_resent(member_id, sent, corrected_id))
   proof_only(identical(in_a, in_b))
 }

@@ -88,6 +88,36 @@ test "a resend that overtakes the first upload makes no second item" {
   })
 }
 
+test "resends that arrive while the first upload is still being saved get its item" {
+  with_server(() => {
+    ann = with_key(new_member("ann"), "k")
+    set_disk_fault(:slow(200ms))
+    replies = tasks.map_index(20, i => {
+      wait(100ms * i)
+      good("10").deposit(ann)
+    })
+
+    expect replies.all(reply => reply.status() == 201 and reply.body == replies[0].body)
+    expect ann.get("/deposits").int_at("items.size") == 1
+  })
+}
+
+test "a resend gets 401 if its session ends while it's arriving" {
+  with_server(() => {
+    ann = new_member("ann")
+    _ = good("10").deposit(with_key(ann, "k"))
+    (resent, _) = tasks.all(
+      () => good("10").deposit(with_key(ann, "k").with_slow_body(5s)),
+      () => {
+        wait(1s)
+        ann.post("/logout", "")
+      },
+    )
+
+    expect resent.status() == 401
+  })
+}
+
 // This runs many times, with a crash, a power loss, a full disk or a failed sync at each write.
 test "whatever fails, an acknowledged upload is kept, and a retry doesn't save it twice" {
   set_time_limit(5m)
@@ -239,5 +269,26 @@ test "an upload gets its item if its resend overtook it, and the disk then fille
     )
 
     expect slow.status() == 201 and slow.body == quick.body
+  })
+}
+
+test "a resend gets its item if the disk fills while its own images are being stored" {
+  delay = 100ms * each(1..20)
+  with_server(() => {
+    ann = with_key(new_member("ann"), "k")
+    set_disk_fault(:slow(200ms))
+    (first, resent) = tasks.all(
+      () => {
+        reply = good("10").deposit(ann)
+        set_disk_fault(:full)
+        reply
+      },
+      () => {
+        wait(delay)
+        good("10").deposit(ann)
+      },
+    )
+
+    expect resent.status() == 201 and resent.body == first.body
   })
 }

@@ -1,7 +1,7 @@
 // The stored data, and the rules that every change to it has to follow. The tables are private:
 // intake.stet and handling.stet change them, access.stet says who may see what, and balance.stet
 // adds up a day.
-part access, balance, duplicate_marks, handling, intake
+part access, balance, duplicate_marks, handling, intake, resends
 
 import error
 import json { Json }
@@ -14,7 +14,7 @@ import server/store
 import ./decision
 import ./item {
   Attempt, CheckIdentity, EarlierItem, Fingerprint, Item, Note, Posting, Refusal, Return,
-  ReturnReason, Stamp, Standing, Upload,
+  ReturnReason, Stamp, Standing, Upload, UploadKey,
 }
 import ./money { Amount, Usd }
 import ./paging { WantedPage }
