@@ -99,11 +99,6 @@ pub fn State.queued_items(self, _staff: Staff<Text>, wanted: WantedPage) -> stor
   store.Page { items, next: ids.next }
 }
 
-// Only the queue can make a job, and package.stet keeps this from every module but notices.stet.
-pub fn State.item_for(self, job: jobs.Job<Notice>) -> Item {
-  @items.get(job.value.item_id) else panic("no item is ever removed")
-}
-
 // Whether this member has the same limit, totals and items in both. Any other rows may differ.
 pub spec fn State.agrees_on_rows_of(self, member_id: Str, other: State) -> Bool {
   @accounts.row(member_id) == other.accounts.row(member_id)

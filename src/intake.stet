@@ -188,23 +188,3 @@ fn State.follow_decision(edit self, id: Str, item: Item) {
     @mark_if_duplicate(id, attempt.upload)
   }
 }
-
-// How much of a day's limit a member has used, which leaves out what was returned before posting.
-fn State.used_on(self, member_id: Str, business_day: Date) -> Amount {
-  @day_totals.get((member_id, business_day)) else 0
-}
-
-// How many items a member made on a business day, whatever has become of them since.
-fn State.count_made_on(self, member_id: Text, business_day: Date) -> Int {
-  // The code and the rules both call this, so only this claim would notice a slip in the index.
-  claim every id: Text {
-    @items.rows_with(it => it.made_on, (member_id, business_day)).has(id)
-      == (@items.row(id) is some(item)
-        and item.member_id == member_id
-        and item.original.business_day == business_day)
-  }
-
-  claim result == min(@items.rows_with(it => it.made_on, (member_id, business_day)).size(), 1 << 50)
-
-  @items.count_by(it => it.made_on, (member_id, business_day))
-}

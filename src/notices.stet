@@ -1,5 +1,5 @@
-// Mails a member at each decision and each return. state.stet adds the job to the change that saves
-// it.
+// Mails a member at each decision and each return. outbox.stet adds the job to the change that
+// saves it.
 import error
 import smtp
 import zone { Zone }

@@ -1,7 +1,7 @@
 // The stored data, and the rules that every change to it has to follow. The tables are private:
 // intake.stet and handling.stet change them, access.stet says who may see what, and balance.stet
 // adds up a day.
-part access, balance, duplicate_marks, handling, intake, resends
+part access, balance, daily_limits, duplicate_marks, handling, intake, outbox, resends
 
 import error
 import json { Json }
@@ -89,45 +89,6 @@ pub type State {
 
 pub State is store.Tables
 
-pub type NoticeKind = deposit | correction | return_to_member
-
-// A decision or a return that has yet to be mailed.
-pub data Notice { item_id: Text, kind: NoticeKind }
-
-pub Notice is Json {
-  is_saved = true
-  version = 2
-  fn upgrade(take old: NoticeV1) -> Notice { Notice { item_id: old.item_id, kind: old.kind() } }
-}
-
-// A notice as earlier releases saved it. The return of a corrected item has both flags.
-data NoticeV1 { item_id: Text, is_correction: Bool, is_return: Bool = false }
-pub NoticeV1 is Json
-
-fn NoticeV1.kind(self) -> NoticeKind {
-  if @is_return { :return_to_member } else if @is_correction { :correction } else { :deposit }
-}
-
-// The last thing to happen to an item that its member is mailed about.
-fn last_event(item: Item) -> NoticeKind {
-  if item.returned is not none { return :return_to_member }
-  if item.correction is not none { :correction } else { :deposit }
-}
-
-// This is private, so that no route can add a notice or withdraw one.
-data Notices {}
-
-Notices is jobs.Queue {
-  name = "notices"
-  Value = Notice
-}
-
-// Has `send` mail each notice, until the server stops.
-pub fn run_notices(send: concurrent fn(jobs.Job<Notice>) fails error.Error) {
-  options = jobs.Options { give_up: :after(24h * 30), try_timeout: mail.try_timeout }
-  Notices {}.run_calls(database, :one_peer, send, options)
-}
-
 pub const database = saved_state.Database<State>.new()
 
 pub State is saved_state.Stored {
@@ -137,13 +98,7 @@ pub State is saved_state.Stored {
 
   // Routes don't add mail themselves, so none can decide or return without it.
   fn add_to_change(before: State, edit after: State, edit tx: Tx) {
-    _ = after.items.all_changes(before.items, (id, was, now) => {
-      if needs_mail(was, now) and now is some(item) {
-        Notices {}.add(edit tx, item.member_id, Notice { item_id: id, kind: last_event(item) })
-      }
-
-      true
-    })
+    add_notices(before, after, edit tx)
   }
 
   fn rules(before: State, after: State, edit tx: Tx) {
@@ -377,10 +332,6 @@ fn keeps_decisions(was: Item?, now: Item?) -> Bool {
   }
 }
 
-fn needs_mail(was: Item?, now: Item?) -> Bool {
-  not keeps_decisions(was, now) or was?.returned != now?.returned
-}
-
 fn uploads_have_something_in_common(item: Item) -> Bool {
   correction = item.correction else return true
   correction.upload.has_anything_in_common(item.original.upload)
@@ -443,10 +394,4 @@ fn State.is_unwanted_duplicate(self, item: Item) -> Bool {
 
 fn is_dated(attempt: Attempt, now: Moment) -> Bool {
   attempt.decided_at == now and attempt.business_day == policy.current().calendar.business_day(now)
-}
-
-pub fn State.is_enrolled(self, member_id: Str) -> Bool { @accounts.has(member_id) }
-
-pub fn State.set_daily_limit(edit self, member_id: Str, daily_limit: Amount) {
-  @accounts.put(member_id, Account { daily_limit })
 }
