@@ -1,5 +1,5 @@
 // Remote deposit intake: members upload photographs of checks, which are queued for posting or
-// rejected. NOTES.md lists what must always hold, and `State.rules` in state.stet enforces it.
+// rejected. NOTES.md lists what must always hold, and the rules in rules/ enforce it.
 
 import cores
 import settings
