@@ -13,7 +13,6 @@ pub data Capture is Json { read_amount: Amount, account_line: AccountLine, endor
 // The app puts a ? where it couldn't read a character. Checks are told apart by their lines'
 // digits, so a line that lacks some could hide a duplicate, or pass for another check's.
 pub fn Capture.has_readable_line(self) -> Bool {
-  // The code and the rules both call this, so only this claim would notice a slip in it.
   claim result
     == (every byte in @account_line.bytes { byte != '?' }
       and any byte in @account_line.bytes { '0' <= byte <= '9' })

@@ -12,7 +12,7 @@ import server/jobs { Queue }
 import server/mail
 import server/saved_state { Tx }
 import server/store
-import ./decision
+import ./decision { Capture }
 import ./item {
   Attempt, CheckIdentity, EarlierItem, Fingerprint, Item, Note, Posting, Refusal, Return,
   ReturnReason, Stamp, Standing, Upload, UploadKey,

@@ -33,7 +33,14 @@ fn keep_decision_rules(before: State, after: State, edit tx: Tx) {
 fn is_good(upload: Upload) -> Bool {
   upload.capture.endorsement_found
     and upload.keyed.units == upload.capture.read_amount.units
-    and upload.capture.has_readable_line()
+    and line_was_read(upload.capture)
+}
+
+fn line_was_read(capture: Capture) -> Bool {
+  claim result == capture.has_readable_line()
+
+  line = capture.account_line.bytes
+  line.all(byte => byte != '?') and line.any(byte => '0' <= byte <= '9')
 }
 
 fn State.has_true_reasons(self, rejected: Item) -> Bool {
@@ -44,7 +51,7 @@ fn State.has_true_reasons(self, rejected: Item) -> Bool {
     and reasons.has(:amount_mismatch) == (upload.keyed.units != upload.capture.read_amount.units)
     and reasons.has(:over_daily_limit)
       == (used.units + upload.keyed.units > account.daily_limit.units)
-    and reasons.has(:unreadable_account_line) == not upload.capture.has_readable_line()
+    and reasons.has(:unreadable_account_line) == not line_was_read(upload.capture)
 }
 
 // `self` is the State from before the item was decided.
