@@ -34,77 +34,65 @@
 
 ## Other rules that a user would notice
 
-- The correction window and the calendar are settings. By default the window is 72 hours, and business
-  days are Monday to Friday in UTC.
-- The capture record is trusted. The service doesn't read the images, and nothing signs the record.
-- `unreadable_account_line` is listed after any other reasons. Only 0 to 9 count as digits. An item
-  that an earlier release accepted with such a line stays accepted, and can be posted or returned.
-- A lowered limit takes nothing back, so a day's total can be above the new limit.
-- A check that would go over the daily limit is rejected whole, by its keyed amount. It can be
-  corrected like any other rejected item.
-- The cap, `DAILY_ITEMS`, counts all items, even returned ones, by the business day of their first
-  upload. Past it, a deposit gets 429 `too_many_items`, makes no item, sends no mail, keeps no image
-  and doesn't use up its key. An unreadable form or a reused key gets its own answer first. The
-  429's `Retry-After` is the time until that business day ends, but at most a day.
-- Corrections, resends and refused uploads don't count toward the cap, and it never refuses a
-  correction or a resend.
-- A deposit after the cutoff, or on a weekend or a holiday, counts toward the next business day. A
-  correction counts toward the business day on which it arrives.
-- A correction at the very moment that the window ends is late. It's timed when the whole upload has
-  arrived. The window is in clock time, and an item keeps the one that it was rejected with.
-- `different_check` comes after every other refusal. It keeps no image, and doesn't use up its key.
-  Two lines with no digits have the same digits, and a read amount of 0 is an amount like any other.
+Uploads
+- Only an image's first bytes are checked. No amount or limit is over $99,999,999.99, and an account
+  line has at most 200 bytes. `unreadable_account_line` is listed after any other reasons.
+- A form that can't be read gets a 4xx. Like any upload that's refused, it makes no item, sends no mail,
+  keeps no image, and uses up no correction, key or part of the cap.
+- A resend gets the item as it is now, however much later, and a different upload under its key gets
+  409 `key_reused`. Both hold even if the disk is full or failing. Without a key, each upload is a new
+  one. A key that's empty, or over 255 bytes, gets 400.
+
+Corrections
+- A correction is timed when the whole upload has arrived, and is late at the very moment that the
+  window ends. The window is in clock time, and an item keeps the one that it was rejected with.
+- `different_check` comes after every other refusal. Two lines with no digits have the same digits, and
+  a read amount of 0 is an amount like any other.
 - A correction that's rejected is final for that item, though the check can be sent as a new one.
-- A form that can't be read gets a 4xx. It makes no item, sends no mail, and doesn't use up a
-  correction. A refused correction isn't mailed either.
-- An upload that's resent under its key gets the item as it is now, however much later. A different
-  upload under that key gets 409 `key_reused`. Both hold even if the disk is full or failing. Without a
-  key, each upload is a new one. A key that's empty, or over 255 bytes, gets 400.
-- A check that's deposited twice is judged like any other, and the queue marks it. Of the items with
-  one account line and amount, all but the first to be accepted are marked, even if the clock was set
+
+Limits and days
+- A check that would go over the daily limit is rejected whole, by its keyed amount. A lowered limit
+  takes nothing back, so a day's total can be above it.
+- An accepted correction counts toward its own business day, both in the limit and in the day's figures.
+  A return before posting frees the amount on the day that it counted toward, and on no other.
+- The cap counts each item once, even if it's returned, on the business day of its first upload. It
+  never refuses a correction or a resend, and an unreadable form or a reused key gets its own answer
+  first. The 429's `Retry-After` is the time until that business day ends, but at most a day.
+- Staff can ask for any real date's figures, even if it's no business day.
+
+Duplicates, posting and returns
+- A check that's deposited twice is judged like any other. Of the items with one amount whose lines
+  match by their digits, the queue marks all but the first to be accepted, even if the clock was set
   back between them. Posting or returning an item changes no mark.
-- `deposited_before` matches checks as the marks do, but only among the member's own items, even when
-  staff ask. Of those that are waiting or posted, it names the one with the earliest time of
-  acceptance. If the clock was set back, that time can be after the new item's own.
-- Items that earlier releases accepted have no warning, but a new item's warning can name one.
-- The mail for an acceptance with a warning has one more paragraph, with the earlier item's time and
-  reference. It's sent as it was settled, even if that item has been returned since.
-- Posting matches checks as the marks do, across all members. It sends no mail, and the status stays
-  `accepted`. An item that isn't waiting gets 404, even if its check is posted.
-- Every item that an earlier release took off the queue counts as posted, with no time and no teller.
-- An item that's waiting or posted can be returned, however old. Its uploads, decisions and images
-  stay, and a correction gets the refusal that it would have got before.
-- A return before posting frees the item's amount on the business day that it counted toward, and on
-  no other. A return after posting frees nothing.
-- A return's note has at most 500 Unicode code points, and is kept and mailed as the teller wrote it.
-  A null note is no note. A blank one will do for any reason but `other`, and isn't mailed.
-- A return's body is checked before its item, so a bad one gets 400 whatever the id. One over 64 KiB
-  gets 413, as on the other routes.
-- A return's mail has the amount, the reference, the reason and any note. For `unreadable_image` and
-  `not_endorsed` it says to send the check as a new deposit, and otherwise to contact us. Mails about
-  the item's decisions still go out, and say what they would have said.
-- A day's figures go by the business day that each item counts toward, so an accepted correction is in
-  the day of the correction. Any real date can be asked for, even one that's no business day.
-- Windows, business days and the order of the queue follow the machine's clock, so setting it back can
-  reopen a window.
-- Each entry of the queue has its member's address, as well as their id.
+- `deposited_before` is the same when staff ask. It goes by the time of acceptance, so if the clock was
+  set back, the time that it gives can be after the new item's own.
+- Posting sends no mail. An item that isn't waiting gets 404, even if its check is posted.
+- An item can be returned however old it is. It keeps its uploads, decisions and images, and a
+  correction gets the refusal that it would have got before.
+- A return's body is checked before its item, so a bad one gets 400 whatever the id, and one over
+  64 KiB gets 413, as on every route but the uploads. Its note is measured in Unicode code points, and
+  is kept as the teller wrote it. A null note is no note.
+
+Mail
+- A mail says what was so at its decision or return, whatever has happened since. It never has the
+  account line, unless a teller puts it in a note. A warning gives the earlier item's time and reference.
+- A return's mail has the amount, the reference, the reason and any note that isn't blank. For
+  `unreadable_image` and `not_endorsed` it says to send the check as a new deposit, and otherwise to
+  contact us.
 - A mail about an item is retried for 30 days, even if the relay refuses it, as for a full mailbox.
   Then it's given up, which is logged. Mails may arrive twice, out of order or after the window has
-  ended, and never have the account line, unless a teller puts it in a note.
-- Only an image's first bytes are checked. No amount or limit is over $99,999,999.99, and an account
-  line has at most 200 bytes.
-- Items and images are kept for good. No member has a quota for life, of images or of bytes.
+  ended.
+
+Accounts and startup
 - Enrolling an address again before its member has chosen a password replaces their limit and their
   code. After that it gets 409.
 - Staff can't deposit. A member's account can't be closed, but a limit of 0 gets every check rejected.
   That's also how to stop a member whom a former teller enrolled, since those members stay.
-- The staff in `FORMER_STAFF` are shut out before any request is answered. Their tokens get 401, and no
-  login or new password lets them back in, even if the setting is dropped or `STAFF_EMAIL` names them.
-- If `FORMER_STAFF` has an address that wasn't a staff account before this start, the server names it
-  and doesn't start. That start shuts nobody out, and adds no staff.
-- If `STAFF_EMAIL` never was staff and can't be added, the server exits with 2, having shut out
+- Staff in `FORMER_STAFF` get 401 for their tokens, and stay out even if `STAFF_EMAIL` names them. If
+  it has an address that wasn't staff before this start, the server names it, and that start shuts
+  nobody out and adds no staff.
+- If `STAFF_EMAIL` is or was staff, or is unset or empty, `STAFF_PASSWORD` is ignored, and the server
+  starts even with no teller. If it can't be added, the server exits with 2, having shut out
   `FORMER_STAFF`. It names `STAFF_EMAIL` for a member's or an invitee's address, for text that's no
-  address, or if the account can't be saved. It names `STAFF_PASSWORD` for one that's missing, too
-  short or too common. If both are at fault, it names the address.
-- If `STAFF_EMAIL` is or was staff, or is unset or empty, `STAFF_PASSWORD` is ignored. The server then
-  starts even if that leaves it with no teller.
+  address, or if the account can't be saved. Otherwise it names `STAFF_PASSWORD`, for one that's
+  missing, too short or too common.
