@@ -92,7 +92,7 @@ Accounts and startup
   it has an address that wasn't staff before this start, the server names it, and that start shuts
   nobody out and adds no staff.
 - If `STAFF_EMAIL` is or was staff, or is unset or empty, `STAFF_PASSWORD` is ignored, and the server
-  starts even with no teller. If it can't be added, the server exits with 2, having shut out
+  starts even with no teller. If a new teller can't be added, the server exits with 2, having shut out
   `FORMER_STAFF`. It names `STAFF_EMAIL` for a member's or an invitee's address, for text that's no
   address, or if the account can't be saved. Otherwise it names `STAFF_PASSWORD`, for one that's
   missing, too short or too common.
